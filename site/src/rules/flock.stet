@@ -1,0 +1,68 @@
+// Nine geese, and the built-in words that they can spell.
+import ./formation { Formation, Goose, Side }
+
+pub const flock_size = 9
+
+// Both lists are accepted, but a route or a hint never depends on a rare word if it can help it.
+const everyday_text: Str = embed "everyday_words.txt"
+const rare_text: Str = embed "rare_words.txt"
+
+pub type Flock {
+  pub readonly geese: List<Goose>,
+  pub readonly everyday_words: List<Text>,
+  // All the words that are accepted, in alphabetical order.
+  pub readonly words: List<Text>,
+}
+  claim @geese.size == flock_size
+
+// Returns none unless the name is nine different capital letters.
+pub fn Flock.named(name: Str) -> Flock? {
+  geese = name.bytes.filter_map(byte => Goose.of(byte))
+  if name.size != flock_size or geese.size != flock_size { return none }
+  if Set.of(geese).size != flock_size { return none }
+
+  everyday_words = spelled_from(name, everyday_text)
+  words = (everyday_words + spelled_from(name, rare_text)).sorted()
+  Flock { geese, everyday_words, words }
+}
+
+fn spelled_from(letters: Str, text: Str) -> List<Text> {
+  var words = List<Text>()
+  for line in text.lines() {
+    for word in line.split(' ') {
+      if word.bytes.all(byte => letters.bytes.has(byte)) { words.push(word) }
+    }
+  }
+
+  words
+}
+
+// Whether these geese spell two built-in words. Until there's a leader, they spell nothing.
+pub fn Flock.can_form(self, formation: Formation) -> Bool {
+  leader = formation.leader else return false
+  @geese.has(leader) and @can_spell(formation, :west) and @can_spell(formation, :east)
+}
+
+fn Flock.can_spell(self, formation: Formation, side: Side) -> Bool {
+  formation.arm(side).all(goose => @geese.has(goose)) and @words.has(formation.word(side))
+}
+
+// Every V that can be made of these words, each way round.
+pub fn formations_of(words: [Text]) -> List<Formation> {
+  var formations = List<Formation>()
+  for i, west in words {
+    for east in words[..i] {
+      if not share_only_the_leader(west, east) { continue }
+      formation = Formation.spelling(west, east) else continue
+      formations.push(formation.mirrored())
+      formations.push(formation)
+    }
+  }
+
+  formations
+}
+
+// This is much quicker than finding out by building the V.
+fn share_only_the_leader(west: Str, east: Str) -> Bool {
+  west[0] == east[0] and not west.bytes[1..].any(byte => east.bytes.has(byte))
+}
