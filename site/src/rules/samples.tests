@@ -1,0 +1,36 @@
+// Flocks and routes for the tests, worked out by hand.
+import ./flock { Flock }
+import ./formation { Formation }
+import ./route { Leg, Route }
+import ./weather { Weather }
+
+pub fn waypoints() -> Flock {
+  Flock.named("WAYPOINTS") else panic("its letters are different")
+}
+
+// Makes a V from text such as "WASP WIN".
+pub fn v(words: Str) -> Formation {
+  (west, east) = words.cut(' ')
+  Formation.spelling(west, east else "") else panic("{words} makes no V")
+}
+
+pub fn leg(weather: Weather, words: Str) -> Leg { Leg { weather, formation: v(words) } }
+
+pub fn ten_legs() -> List<Leg> {
+  [
+    leg(:calm, "SPINY STOW"),
+    leg(:west_wind, "WON WAITS"),
+    leg(:headwind, "TIPSY TOWN"),
+    leg(:thermals, "YAWNS YIP"),
+    leg(:east_wind, "NASTY NOW"),
+    leg(:tailwind, "POINTS PAW"),
+    leg(:thermals, "OATS OWN"),
+    leg(:thermals, "SOAP STY"),
+    leg(:tailwind, "ANY ATOP"),
+    leg(:tailwind, "ION ITS"),
+  ]
+}
+
+pub fn ten_day_route() -> Route {
+  Route.checked(waypoints(), ten_legs()) else panic("these legs keep the rules")
+}
