@@ -1,0 +1,108 @@
+// The player's progress along a route. Flying a day is the only way forward.
+import ./formation { Formation, Goose, Side }
+import ./route { Leg, Route, ends_well, energy_after, has_led, yet_to_lead }
+import ./weather { Weather }
+
+pub const forecast_days = 3
+
+pub type Refusal =
+  | already_home
+  | not_two_words
+  | would_wear_out(geese: List<Goose>)
+  // Every day that's left is needed for one of these geese to lead.
+  | must_be_led_by(geese: List<Goose>)
+
+pub type Journey { pub readonly route: Route, pub readonly flown: List<Leg> }
+  claim @flown.size <= @route.known_way.size
+  claim every day in 0..@flown.size { @flown[day].weather == @route.known_way[day].weather }
+  claim every day in 0..@flown.size {
+    ends_well(@route.flock, @flown[..day + 1], @route.known_way.size)
+  }
+
+pub fn Journey.new(take route: Route) -> Journey { Journey { route, flown: [] } }
+
+pub fn Journey.energy(self, goose: Goose) -> Int { energy_after(@flown, goose) }
+
+pub fn Journey.has_led(self, goose: Goose) -> Bool { has_led(@flown, goose) }
+
+pub fn Journey.yet_to_lead(self) -> List<Goose> { yet_to_lead(@route.flock, @flown) }
+
+pub fn Journey.days_left(self) -> Int { @route.days() - @flown.size }
+
+pub fn Journey.is_home(self) -> Bool { @days_left() == 0 }
+
+// Today's weather, or none once the flock is home.
+pub fn Journey.today(self) -> Weather? { @route.known_way.get(@flown.size)?.weather }
+
+// Today's weather, and that of the three days ahead, or of as many as are left.
+pub fn Journey.forecast(self) -> List<Weather> {
+  claim result.size == min(4, @days_left())
+  claim every ahead in 0..result.size { result[ahead] == @route.weather(@flown.size + ahead) }
+
+  List.filled_by(min(1 + forecast_days, @days_left()), ahead => @route.weather(@flown.size + ahead))
+}
+
+// What flying this formation today would do to a goose's energy.
+pub fn Journey.preview(self, formation: Formation, goose: Goose) -> Int {
+  weather = @today() else return 0
+  weather.change(formation.place_of(goose))
+}
+
+// Why this formation can't be flown today, or none if it can.
+pub fn Journey.refusal(self, formation: Formation) -> Refusal? {
+  claim (result is none)
+    == (@today() is some(weather)
+      and ends_well(@route.flock, @flown + [Leg { weather, formation }], @route.days()))
+
+  weather = @today() else return Refusal.already_home
+  if not @route.flock.can_form(formation) { return Refusal.not_two_words }
+
+  legs = @flown + [Leg { weather, formation }]
+  worn_out = @route.flock.geese.filter(goose => energy_after(legs, goose) <= 0)
+  if not worn_out.is_empty() { return Refusal.would_wear_out(worn_out) }
+  if yet_to_lead(@route.flock, legs).size >= @days_left() {
+    return Refusal.must_be_led_by(@yet_to_lead())
+  }
+
+  none
+}
+
+pub fn Journey.fly(edit self, formation: Formation) {
+  claim succeeds == ((old self).refusal(formation) is none)
+  claim if fails { identical(self, old self) }
+  claim identical(@route, old @route)
+  claim if succeeds {
+    (old self).today() is some(weather) and @flown == old @flown + [Leg { weather, formation }]
+  }
+
+  // Every goose's energy changes by exactly what was previewed.
+  claim if succeeds {
+    every goose: Goose {
+      @energy(goose) == (old self).energy(goose) + (old self).preview(formation, goose)
+    }
+  }
+
+  if @refusal(formation) is some(refusal) { fail refusal }
+  @flown.push(Leg { weather: @route.weather(@flown.size), formation })
+}
+
+// The same journey as it stood after this many days.
+pub fn Journey.rewound_to(self, days: Size) -> Journey {
+  require days <= @flown.size
+  claim identical(result.route, @route) and result.flown == @flown[..days]
+
+  Journey { route: @route, flown: @flown[..days] }
+}
+
+// The harm that must never happen: a goose that's worn out, or one that's home without its turn.
+pub proof fn no_goose_is_let_down(journey: Journey, goose: Goose) {
+  require journey.route.flock.geese.has(goose)
+  claim journey.energy(goose) > 0
+  claim if journey.is_home() { journey.has_led(goose) }
+}
+
+// A player who has kept to the known way is never refused its next formation, so it leads home.
+pub proof fn the_known_way_is_never_refused(journey: Journey) {
+  require not journey.is_home() and journey.flown == journey.route.known_way[..journey.flown.size]
+  claim journey.refusal(journey.route.known_way[journey.flown.size].formation) is none
+}
