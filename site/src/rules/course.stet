@@ -1,0 +1,73 @@
+// The migrations that a player can choose from, and how each gets its weather.
+import random
+import ./flock { Flock, formations_of }
+import ./route { Route }
+import ./search { Search }
+import ./weather { Weather }
+
+// The known way never takes a goose below `reserve`, so a larger one leaves more room for mistakes.
+pub table Course | letters: Str | level: Str | days: Size | reserve: Int {
+  waypoints      | "WAYPOINTS"  | "Gentle"   | 10         | 4
+  snowflake      | "SNOWFLAKE"  | "Gentle"   | 11         | 4
+  lakefront      | "LAKEFRONT"  | "Brisk"    | 12         | 3
+  nightjars      | "NIGHTJARS"  | "Brisk"    | 10         | 1
+  wayfinder      | "WAYFINDER"  | "Wild"     | 14         | 3
+  dragonfly      | "DRAGONFLY"  | "Wild"     | 16         | 3
+}
+
+// The weather is dealt from this, like cards, so that no route gets only one kind.
+const deck: List<Weather> = [
+  :calm, :west_wind, :east_wind, :headwind, :tailwind, :thermals, :west_wind, :east_wind,
+]
+
+const search_width = 8
+
+pub fn Course.flock(self) -> Flock {
+  Flock.named(@letters) else panic("a course's name is nine different letters")
+}
+
+// Deals the weather, and then softens it a day at a time, until there's a way home in everyday
+// words. The same seed always gives the same route.
+pub fn Course.route(self, seed: Int) -> Route {
+  flock = @flock()
+  search = @search(flock)
+  var rng = random.new(seed)
+  var weather = deal(@days, edit rng)
+  loop {
+    if search.way_home(flock, [], weather) is some(legs) {
+      return Route.checked(flock, legs) else panic("the search broke a rule")
+    }
+
+    soften(edit weather, edit rng)
+  }
+}
+
+// The known way keeps to words that a player could be expected to find.
+fn Course.search(self, flock: Flock) -> Search {
+  formations = formations_of(flock.everyday_words.filter(word => word.size <= 5))
+  Search { formations, width: search_width, reserve: @reserve }
+}
+
+fn deal(days: Size, edit rng: random.Rng) -> List<Weather> {
+  var weather = List<Weather>()
+  while weather.size < days {
+    weather.append(rng.sample(deck, min(deck.size, days - weather.size)))
+  }
+
+  weather
+}
+
+// Crosswinds are the last to go, since they're what makes the two arms differ.
+fn soften(edit weather: List<Weather>, edit rng: random.Rng) {
+  rough_days = List.filled_by(weather.size, day => day).filter(day => weather[day] != :thermals)
+  straight_days = rough_days.filter(day => weather[day].windward() is none)
+  day = rng.choice(if straight_days.is_empty() { rough_days } else { straight_days })
+    else panic("there's no way home even in the best weather")
+  weather[day] = softer(weather[day])
+}
+
+table softer(weather: Weather) -> Weather {
+  :headwind or :west_wind or :east_wind => :calm
+  :calm                                 => :tailwind
+  :tailwind or :thermals                => :thermals
+}
