@@ -34,3 +34,9 @@ pub fn ten_legs() -> List<Leg> {
 pub fn ten_day_route() -> Route {
   Route.checked(waypoints(), ten_legs()) else panic("these legs keep the rules")
 }
+
+// On the first route of WAYPOINTS, the sixth of these loses the way, and the eighth grounds the
+// flock.
+pub const wasteful_days: [Str] = [
+  "TIPSY TON", "WAY WISP", "SPIN STY", "NOW NIPS", "PAWS PIN", "NIT NAY", "YAW YIN", "IT IONS",
+]

@@ -1,0 +1,45 @@
+import ./course { Course }
+import ./samples { ten_day_route, v, wasteful_days }
+
+fn after(route: Route, days: [Str]) -> Journey {
+  var journey = Journey(route)
+  for words in days {
+    journey.fly(v(words)) catch _ { panic("{words} was refused") }
+  }
+
+  journey
+}
+
+test "on the known way, the advice is the known way" {
+  expect way_on(after(ten_day_route(), ["SPINY STOW"]), none) == ten_day_route()
+}
+
+test "off the known way, following the advice leads home" (course: Course, first: u16) {
+  var journey = Journey(course.route(1))
+  formations = formations_of(journey.route.flock.words)
+  journey.fly(formations[Int(first) * 37 % formations.size])
+  var way = way_on(journey, none)
+  if way is none {
+    journey = last_hopeful(journey, none)
+    expect journey.flown.is_empty()
+  }
+
+  while not journey.is_home() {
+    way = way_on(journey, way)
+    legs = way?.known_way else panic("the advice ran out")
+    journey.fly(legs[journey.flown.size].formation)
+  }
+
+  expect journey.yet_to_lead().is_empty()
+}
+
+test "a wasted day leaves no way on, and going back finds the last day that had one" {
+  journey = after(Course.waypoints.route(1), wasteful_days[..7])
+  expect way_on(journey, none) is none
+  expect last_hopeful(journey, none).flown.size == 5
+}
+
+test "the flock is grounded only when no V at all can be flown" {
+  expect not is_grounded(after(Course.waypoints.route(1), wasteful_days[..7]))
+  expect is_grounded(after(Course.waypoints.route(1), wasteful_days))
+}
