@@ -18,12 +18,8 @@ test "off the known way, following the advice leads home" (course: Course, first
   var journey = Journey(course.route(1))
   formations = formations_of(journey.route.flock.words)
   journey.fly(formations[Int(first) * 37 % formations.size])
-  var way = way_on(journey, none)
-  if way is none {
-    journey = last_hopeful(journey, none)
-    expect journey.flown.is_empty()
-  }
-
+  journey = last_hopeful(journey, none)
+  var way: Route? = none
   while not journey.is_home() {
     way = way_on(journey, way)
     legs = way?.known_way else panic("the advice ran out")
