@@ -1,0 +1,89 @@
+// The sentence that tells the player how the V stands, and what to do next.
+import ./draft { Draft, Slip }
+import ./flock { Flock }
+import ./formation { Goose, Side, letter }
+import ./journey { Journey, Refusal }
+
+pub type Tone = plain | good | bad
+pub data Remark { text: Text, tone: Tone = :plain }
+
+pub type Spelling = blank | unfinished | dead_end | word
+
+pub fn spelling(flock: Flock, letters: Str) -> Spelling {
+  if letters.size <= 1 { return :blank }
+  if flock.words.has(letters) { return :word }
+  if flock.words.any(word => word.starts_with(letters)) { :unfinished } else { :dead_end }
+}
+
+pub fn remark_on(journey: Journey, draft: Draft) -> Remark {
+  leader = draft.formation.leader else return ask_for_leader(journey)
+  if is_short_of_days(journey) and journey.has_led(leader) {
+    return explain(:must_be_led_by(journey.yet_to_lead()))
+  }
+
+  if journey.energy(leader) + journey.preview(draft.formation, leader) <= 0 {
+    return Remark { text: "{letter(leader)} is too tired to lead today.", tone: :bad }
+  }
+
+  match journey.refusal(draft.formation) {
+    none => Remark { text: "Two good words. Ready to fly!", tone: :good }
+    some(:not_two_words) => remark_on_words(journey.route.flock, draft, leader)
+    some(refusal) => explain(refusal)
+  }
+}
+
+fn is_short_of_days(journey: Journey) -> Bool { journey.yet_to_lead().size >= journey.days_left() }
+
+fn ask_for_leader(journey: Journey) -> Remark {
+  if is_short_of_days(journey) {
+    return Remark {
+      text: "No days to spare: {listed(journey.yet_to_lead(), "or")} must lead today.",
+    }
+  }
+
+  Remark { text: "Choose a goose to lead. Click one, or type its letter." }
+}
+
+// The word that's being spelled comes first, unless it's already good.
+fn remark_on_words(flock: Flock, draft: Draft, leader: Goose) -> Remark {
+  is_done = spelling(flock, draft.formation.word(draft.side)) == :word
+  side = if is_done { draft.side.other() } else { draft.side }
+  letters = draft.formation.word(side)
+  match spelling(flock, letters) {
+    :blank if is_done => Remark {
+      text: "{draft.formation.word(draft.side)} is a word. Make it longer, or start the next.",
+    }
+    :blank => Remark { text: "Spell a word from {letter(leader)} along the {side.name} arm." }
+    :dead_end => Remark { text: "No word that these geese know begins {letters}.", tone: :bad }
+    :unfinished | :word => Remark { text: "{letters} isn't a word yet." }
+  }
+}
+
+fn explain(refusal: Refusal) -> Remark {
+  text = match refusal {
+    :already_home => "The flock is home."
+    :not_two_words => "Both arms must be words."
+    :would_wear_out(geese) => "That would wear out {listed(geese, "and")}. Try other places."
+    :must_be_led_by(geese) => "No days to spare: {listed(geese, "or")} must lead today."
+  }
+
+  Remark { text, tone: :bad }
+}
+
+pub fn remark_on_slip(slip: Slip) -> Remark {
+  text = match slip {
+    :already_placed(goose) =>
+      "{letter(goose)} has a place already. Only the leader is in both words."
+    :arm_is_full => "That arm is full. A word has six letters at most."
+    :not_in_flock(goose) => "There's no {letter(goose)} in this flock."
+  }
+
+  Remark { text, tone: :bad }
+}
+
+// Gives text such as "A, I or Y".
+fn listed(geese: [Goose], conjunction: Str) -> Text {
+  letters = geese.map(goose => letter(goose))
+  if letters.size <= 1 { return letters.join("") }
+  "{letters[..letters.size - 1].join(", ")} {conjunction} {letters[letters.size - 1]}"
+}

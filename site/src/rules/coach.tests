@@ -1,0 +1,39 @@
+import ./samples { ten_day_route }
+
+// What's said when these letters are typed, after some days of the sample route's known way.
+fn said(days: Size, letters: Str) -> Text {
+  var journey = Journey(ten_day_route()), draft = Draft {}
+  for leg in ten_day_route().known_way[..days] {
+    journey.fly(leg.formation) catch _ { panic("the known way was refused") }
+  }
+
+  for byte in letters.bytes {
+    draft.type_letter(Goose.of(byte) else panic("it's no letter")) catch slip {
+      return remark_on_slip(slip).text
+    }
+  }
+
+  remark_on(journey, draft).text
+}
+
+test "the coach follows the spelling of two words" {
+  expect said(0, "") == "Choose a goose to lead. Click one, or type its letter."
+  expect said(0, "W") == "Spell a word from W along the west arm."
+  expect said(0, "WA") == "WA isn't a word yet."
+  expect said(0, "WT") == "No word that these geese know begins WT."
+  expect said(0, "WASP") == "WASP is a word. Make it longer, or start the next."
+  expect said(0, "WASPW") == "Spell a word from W along the east arm."
+  expect said(0, "WASPWIS") == "S has a place already. Only the leader is in both words."
+  expect said(0, "WASPWIN") == "Two good words. Ready to fly!"
+  expect said(0, "WTWIN") == "No word that these geese know begins WT."
+}
+
+test "a leader that won't do is pointed out before any word is spelled" {
+  expect said(1, "S") == "S is too tired to lead today."
+  expect said(8, "") == "No days to spare: A or I must lead today."
+  expect said(8, "S") == "No days to spare: A or I must lead today."
+  expect said(8, "A") == "Spell a word from A along the west arm."
+}
+
+expect explain(:would_wear_out(['A', 'I', 'Y'])).text
+  == "That would wear out A, I and Y. Try other places."
