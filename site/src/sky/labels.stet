@@ -1,0 +1,89 @@
+// The letters and numbers on the canvas. Sizes are in units of one goose.
+import browser
+import math { pi, tau }
+import ../rules/formation { Side, arm_length, letter }
+import ../rules/route { starting_energy }
+import ./layout { Layout, Point, places_in_the_v }
+import ./paint { Pen, cream, even_color, fill_circle, gain_color, gold, ink, loss_color, write }
+import ./scene { Member, Scene, signed }
+
+fn color_of(change: Int) -> Str {
+  if change > 0 { gain_color } else if change < 0 { loss_color } else { even_color }
+}
+
+// The outline of the V, with today's change in each empty place.
+pub fn draw_places(pen: Pen, layout: Layout, scene: Scene) {
+  weather = scene.weather else return
+  for side in Side.all { draw_arm(pen, layout, side, side == scene.draft.side) }
+
+  next = scene.draft.formation.next_place(scene.draft.side)
+  for place in places_in_the_v() {
+    if scene.members.any(member => member.place == place) { continue }
+    draw_place(pen, layout.spot(place, 0), layout.unit(), weather.change(place), place == next)
+  }
+}
+
+fn draw_arm(pen: Pen, layout: Layout, side: Side, is_chosen: Bool) {
+  (lead, end) = (layout.lead(), layout.in_arm(side, arm_length - 1))
+  pen.stroke_style = if is_chosen { "rgb(255 255 255 / 0.4)" } else { "rgb(255 255 255 / 0.16)" }
+  pen.line_width = layout.unit() * 0.66
+  pen.line_cap = :round
+  pen.begin_path()
+  pen.move_to(lead.x, lead.y)
+  pen.line_to(end.x, end.y)
+  pen.stroke()
+}
+
+fn draw_place(pen: Pen, at: Point, unit: F64, change: Int, is_next: Bool) {
+  radius = unit * 0.25
+  if is_next {
+    pen.fill_style = ink
+    fill_circle(pen, at.x, at.y, radius * 1.14)
+  }
+
+  pen.fill_style = if is_next { cream } else { "rgb(255 250 240 / 0.78)" }
+  fill_circle(pen, at.x, at.y, radius)
+  write(pen, signed(change), at.x, at.y, max(unit * 0.2, 12.0), color_of(change))
+}
+
+// The letter on a goose's back, which turns gold once it has led, in a ring that shows its energy.
+pub fn draw_badge(pen: Pen, at: Point, unit: F64, member: Member) {
+  radius = unit * 0.19
+  pen.fill_style = ink
+  fill_circle(pen, at.x, at.y, radius * 1.28)
+  pen.fill_style = if member.has_led { gold } else { cream }
+  fill_circle(pen, at.x, at.y, radius)
+  write(pen, letter(member.goose), at.x, at.y, radius * 1.4, ink)
+
+  share = min(F64(member.energy) / F64(starting_energy), 1.0)
+  pen.stroke_style = if share > 0.6 {
+    "#63d69a"
+  } else if share > 0.3 {
+    "#ffa940"
+  } else {
+    "#ff6552"
+  }
+
+  pen.line_width = radius * 0.17
+  pen.line_cap = :butt
+  pen.begin_path()
+  pen.arc(at.x, at.y, radius * 1.14, -pi / 2.0, -pi / 2.0 + tau * share)
+  pen.stroke()
+}
+
+// A tag under a goose, with its energy on the left and today's change on the right.
+pub fn draw_tag(pen: Pen, at: Point, unit: F64, member: Member) {
+  size = max(unit * 0.155, 11.0)
+  (half, height) = (size * 1.85, size * 1.4)
+  y = at.y + unit * 0.25 + height / 2.0
+  pen.fill_style = if member.would_wear_out() { loss_color } else { ink }
+  pen.begin_path()
+  pen.round_rect(at.x - half, y - height / 2.0, half * 2.0, height, [height / 2.0])
+  pen.fill()
+  pen.fill_style = color_of(member.change)
+  pen.begin_path()
+  pen.round_rect(at.x, y - height / 2.0, half, height, [0.0, height / 2.0, height / 2.0, 0.0])
+  pen.fill()
+  write(pen, "{member.energy}", at.x - half * 0.46, y, size, cream)
+  write(pen, signed(member.change), at.x + half * 0.46, y, size, cream)
+}

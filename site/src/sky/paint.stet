@@ -1,0 +1,34 @@
+// Small shapes and colors that all the drawing shares.
+import browser
+import math { tau }
+
+pub type Pen = CanvasRenderingContext2D
+
+pub const ink = "#1d2b33"
+pub const cream = "#fffaf0"
+pub const gold = "#ffd166"
+pub const gain_color = "#1f7a4d"
+pub const loss_color = "#c2372a"
+pub const even_color = "#5d6b73"
+
+pub fn fill_circle(pen: Pen, x: F64, y: F64, radius: F64) { fill_oval(pen, x, y, radius, radius) }
+
+pub fn fill_oval(pen: Pen, x: F64, y: F64, radius_x: F64, radius_y: F64) {
+  pen.begin_path()
+  pen.ellipse(x, y, radius_x, radius_y, 0, 0, tau)
+  pen.fill()
+}
+
+// Writes bold text, centered on the point.
+pub fn write(pen: Pen, text: Str, x: F64, y: F64, size: F64, color: Str) {
+  pen.font = "700 {size}px system-ui, sans-serif"
+  pen.text_align = :center
+  pen.text_baseline = :middle
+  pen.fill_style = color
+  pen.fill_text(text, x, y + size * 0.06)
+}
+
+// Moves a value part of the way to its goal, by the same amount per second at any frame rate.
+pub fn eased(value: F64, goal: F64, rate: F64, seconds: F64) -> F64 {
+  goal + (value - goal) * (-rate * seconds).exp()
+}

@@ -1,0 +1,29 @@
+// All that the canvas shows of the game, as plain values.
+import ../rules/draft { Draft }
+import ../rules/formation { Goose, Place }
+import ../rules/journey { Journey }
+import ../rules/weather { Weather }
+
+pub data Member { goose: Goose, place: Place, energy: Int, change: Int, has_led: Bool }
+
+// There's no weather once the flock is home.
+pub data Scene { members: List<Member>, draft: Draft, weather: Weather? }
+
+pub fn Scene.new(journey: Journey, draft: Draft) -> Scene {
+  members = journey.route.flock.geese.map(goose => Member {
+    goose,
+    place: draft.formation.place_of(goose),
+    energy: journey.energy(goose),
+    change: journey.preview(draft.formation, goose),
+    has_led: journey.has_led(goose),
+  })
+
+  Scene { members, draft, weather: journey.today() }
+}
+
+pub fn Member.would_wear_out(self) -> Bool { @energy + @change <= 0 }
+
+// Gives "+2", "0" or "−6".
+pub fn signed(change: Int) -> Text {
+  if change > 0 { "+{change}" } else if change < 0 { "−{-change}" } else { "0" }
+}
