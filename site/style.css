@@ -1,5 +1,64 @@
 @import "stet/look";
 
-/* The build works out the page's colors from this one. `stet doc PAGE-PARTS.look` has the other settings, and the classes. */
-@palette { color: #2a5bd7 }
-canvas { display: block; width: 900px; height: 640px }
+@palette { color: #1f6470; gray: warm }
+
+:root {
+  --radius: 10px;
+  --gutter: 16px;
+  --font-heading: "Iowan Old Style", "Palatino Linotype", Palatino, Georgia, serif;
+  --paper: light-dark(#f7f1e4, #161d21);
+  --tile: light-dark(#fffdf7, #222c32);
+  --edge: light-dark(#d9cfba, #3a474f);
+  --ink: #1d2b33;
+  --gold: #ffd166;
+  --gain: light-dark(#1a6e45, #6fdca3);
+  --loss: light-dark(#b52f23, #ff8f80);
+}
+
+body { background: var(--paper) }
+
+/* The frame. The sky takes all the room that the controls leave. */
+
+#game {
+  display: grid;
+  grid-template: auto 1fr / minmax(0, 1fr);
+  min-height: 100dvh;
+  max-width: none;
+  margin: 0;
+  padding: 0;
+  outline: none;
+}
+
+#game > header {
+  display: flex;
+  align-items: center;
+  gap: 4px;
+  min-height: 52px;
+  padding: 0 12px 0 16px;
+  border-bottom: 1px solid var(--edge);
+}
+
+h1 { margin: 0 auto 0 0; font-size: 1.45rem; font-style: italic; white-space: nowrap }
+
+.play {
+  display: grid;
+  grid-template:
+    "sky progress" auto
+    "sky forecast" auto
+    "sky controls" 1fr / minmax(0, 1fr) 400px;
+}
+
+/* The canvas is taken out of the flow, or its own pixels would prop its box open. */
+.sky { grid-area: sky; position: relative; min-height: 300px }
+.sky canvas { position: absolute; inset: 0; width: 100%; height: 100%; touch-action: none }
+
+.progress { grid-area: progress }
+.forecast { grid-area: forecast }
+.builder { grid-area: controls }
+
+@media (max-width: 860px) and (orientation: portrait), (max-width: 640px) {
+  h1 { font-size: 1.05rem }
+  #game > header { min-height: 44px; gap: 0; padding: 0 4px 0 10px }
+  .play { grid-template: "progress" auto "forecast" auto "sky" 1fr "controls" auto / minmax(0, 1fr) }
+  :root { --gutter: 8px }
+}

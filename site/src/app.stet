@@ -1,15 +1,24 @@
-import ./game
-import ./rules/formation { Goose }
+// Two Words Flying South. The rules are in rules/, the canvas in sky/ and the controls in panel/.
+import widgets/tooltips
+import ./keys
+import ./panel/builder { Builder }
+import ./panel/forecast { Forecast }
+import ./panel/progress { Progress }
 import ./sky/sky { Sky }
 
 view Page() {
-  <main
-    on.keydown={
-      if event.key.size == 1 and Goose.of(event.key.upper_ascii()[0]) is some(goose) {
-        game.type_letter(goose)
-      }
-    }
-  >
-    <Sky/>
+  <main id="game" tabindex="-1" on.keydown={keys.press(event)}>
+    <header>
+      <h1>"Two Words Flying South"</h1>
+    </header>
+
+    // After a click, Enter should fly the flock, and not press the same button again.
+    <div class="play" on.click={if event.click_count > 0 { keys.take_focus() }}>
+      <Progress/>
+      <Forecast/>
+      <Sky/>
+      <Builder/>
+    </div>
+    <tooltips.Tooltips/>
   </main>
 }

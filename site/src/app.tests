@@ -1,9 +1,99 @@
-import test_tabs { css, open_tab, wait }
+import test_tabs { css }
+import ./player { day, energies, fly, goose_key, open_game, previews, remark, spell, words }
 
 with test_tabs
 
-test "the canvas is painted" {
-  tab = open_tab("/")
-  wait(200ms)
-  expect tab.color_at(css("canvas"), 5.0, 5.0).a == 255
+test "a day is spelled, previewed and flown" {
+  tab = open_game()
+  expect day(tab) == "Day 1 of 10" and tab.is_disabled("Fly")
+  spell(tab, "wasp win")
+  expect words(tab) == "WASP/WIN"
+
+  //                       W A  Y  P  O  I  N  T  S
+  expect previews(tab) == "5 11 10 13 10 11 12 10 12"
+  tab.click("Fly")
+  expect energies(tab) == "5 11 10 13 10 11 12 10 12"
+  expect day(tab) == "Day 2 of 10" and words(tab) == "/"
+  expect tab.texts(css(".has-led .letter")) == ["W"]
+  expect tab.texts(css(".progress .flown")) == ["W"]
+}
+
+test "the forecast is today and three days ahead, and moves on each day" {
+  tab = open_game()
+  expect tab.texts(css(".forecast strong")) == ["Thermals", "Tailwind", "Calm", "West wind"]
+  expect tab.texts(css(".forecast small")) == [
+    "lead −5", "both arms +1", "lead −4", "straggle 0", "lead −6", "straggle −1", "lead −6",
+    "west arm −2",
+  ]
+  fly(tab, ["WASP WIN", "TOP TAN"])
+  expect tab.texts(css(".forecast strong")) == ["Calm", "West wind", "West wind", "East wind"]
+  expect tab.texts(css(".forecast .day")).map(it => it.lower_ascii())
+    == ["today", "day 4", "day 5", "day 6"]
+}
+
+test "a crosswind punishes one arm, and swapping the words moves the cost" {
+  tab = open_game()
+  fly(tab, ["WASP WIN", "TOP TAN", "YAP YIN"])
+  expect energies(tab) == "4 11 4 15 9 11 14 5 11"
+  spell(tab, "paw pint")
+  expect previews(tab) == "3 9 3 9 8 11 15 7 10"
+  expect tab.count(css("#word-west em")) == 1 and tab.count(css("#word-east em")) == 0
+  tab.click("Swap the two words")
+  expect words(tab) == "PINT/PAW"
+  expect previews(tab) == "5 11 3 9 8 9 13 5 10"
+}
+
+test "the buttons alone can play a day, and Enter after a click flies" {
+  tab = open_game()
+  for goose in "TOP".bytes { tab.click(goose_key(goose)) }
+  tab.click("Next word")
+  for goose in "ASN".bytes { tab.click(goose_key(goose)) }
+  expect words(tab) == "TOP/TASN" and tab.is_disabled("Fly")
+  tab.click(goose_key('S'))
+  expect words(tab) == "TOP/TAN"
+  tab.press("enter")
+  expect day(tab) == "Day 2 of 10"
+}
+
+test "a button that was reached by the keyboard keeps Enter" {
+  tab = open_game()
+  tab.press_in(goose_key('T'), "enter")
+  expect words(tab) == "T/T" and tab.is_focused(goose_key('T'))
+}
+
+test "slips are explained, and change nothing" {
+  tab = open_game()
+  spell(tab, "wasp wis")
+  expect remark(tab) == "S has a place already. Only the leader is in both words."
+  spell(tab, "z")
+  expect remark(tab) == "There's no Z in this flock."
+  tab.press("ctrl+y")
+  expect words(tab) == "WASP/WI"
+  tab.press("enter")
+  expect remark(tab) == "WI isn't a word yet." and day(tab) == "Day 1 of 10"
+  tab.press("backspace")
+  expect words(tab) == "WASP/W"
+  tab.press("escape")
+  expect words(tab) == "/"
+}
+
+test "a V that would wear out a goose isn't flown" {
+  tab = open_game()
+  fly(tab, ["WASP WIN", "TOP TAN", "WASP WIN"])
+  expect day(tab) == "Day 3 of 10" and tab.is_disabled("Fly")
+  expect remark(tab) == "W is too tired to lead today."
+  expect tab.texts(css(".worn-out .letter")) == ["W"]
+}
+
+test "Enter twice flies one day, and going back restores its V" {
+  tab = open_game()
+  expect tab.is_disabled("Go back a day")
+  fly(tab, ["WASP WIN"])
+  tab.press("enter")
+  expect day(tab) == "Day 2 of 10"
+  tab.click("Go back a day")
+  expect day(tab) == "Day 1 of 10" and words(tab) == "WASP/WIN"
+  expect energies(tab) == "10 10 10 10 10 10 10 10 10"
+  tab.press("ctrl+z")
+  expect day(tab) == "Day 1 of 10" and words(tab) == "WASP/WIN"
 }

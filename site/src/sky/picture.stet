@@ -18,7 +18,7 @@ pub fn draw_picture(pen: Pen, layout: Layout, scene: Scene, motion: Motion) {
 
   draw_places(pen, layout, scene)
   for bird in motion.birds {
-    draw_at(pen, bird, 0.0, unit, () => draw_goose(pen, bird.spread()))
+    draw_at(pen, bird, 0.0, unit * 1.18, () => draw_goose(pen, bird.spread()))
   }
 
   for index, bird in motion.birds {

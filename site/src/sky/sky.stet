@@ -39,9 +39,11 @@ fn fit(canvas: HTMLCanvasElement, pen: CanvasRenderingContext2D) -> Layout {
 }
 
 pub view Sky() {
-  <canvas
-    role="img"
-    aria-label="The flock, seen from above"
-    on.mount={await animate(element)}
-  ></canvas>
+  <div class="sky">
+    <canvas
+      role="img"
+      aria-label="The flock, seen from above"
+      on.mount={await animate(element)}
+    ></canvas>
+  </div>
 }

@@ -1,0 +1,86 @@
+.builder {
+  display: flex;
+  flex-direction: column;
+  gap: var(--gutter);
+  padding: 8px var(--gutter) var(--gutter);
+}
+
+.words { display: grid; grid-template-columns: minmax(0, 1fr) auto; gap: 8px; align-items: center }
+.swap { grid-area: 1 / 2 / 3 }
+
+.word {
+  display: flex;
+  grid-column: 1;
+  align-items: center;
+  gap: 8px;
+  height: 58px;
+  padding: 0 12px;
+  border: 2px solid var(--edge);
+  border-radius: var(--radius);
+  background: var(--tile);
+  text-align: start;
+}
+
+.word[aria-pressed="true"] { border-color: var(--primary) }
+.side { flex: 0 0 5.2rem; font-size: 0.68rem; letter-spacing: 0.06em; line-height: 1.3; text-transform: uppercase }
+.side em { display: block; color: var(--loss); font-style: normal; font-weight: 700 }
+.letters { flex: 1; font: 700 1.6rem var(--font-heading); letter-spacing: 0.12em; white-space: nowrap }
+.spelling-word :global(svg) { color: var(--gain) }
+.spelling-dead_end .letters, .spelling-dead_end :global(svg) { color: var(--loss) }
+
+/* A caret shows where the next letter goes. */
+.word[aria-pressed="true"] .letters::after {
+  content: "";
+  display: inline-block;
+  width: 2px;
+  height: 0.9em;
+  background: var(--primary);
+  vertical-align: -0.1em;
+}
+
+.roster { display: grid; grid-template-columns: repeat(9, minmax(0, 1fr)); gap: 3px }
+
+.goose {
+  display: flex;
+  flex-direction: column;
+  align-items: center;
+  min-width: 0;
+  padding: 0 0 3px;
+  overflow: hidden;
+  border: 1px solid var(--edge);
+  border-radius: 8px;
+  background: var(--tile);
+  box-shadow: 0 2px 0 var(--edge);
+  font-variant-numeric: tabular-nums;
+  gap: 0;
+  line-height: 1.3;
+}
+
+.letter { width: 100%; padding: 5px 0; font: 700 1.3rem var(--font-heading); text-align: center }
+.has-led .letter { background: var(--gold); color: var(--ink) }
+.goose[aria-pressed="true"] { border-color: var(--primary); box-shadow: 0 0 0 1px var(--primary); translate: 0 2px }
+.goose.worn-out { border-color: var(--loss); background: color-mix(in srgb, var(--loss) 16%, var(--tile)) }
+.now { font-size: 0.85rem; font-weight: 700 }
+.after { font-size: 0.7rem }
+.gain { color: var(--gain) }
+.loss { color: var(--loss) }
+
+.remark { display: grid; align-items: center; min-height: 2.7em; margin: 0; font-size: 0.95rem; line-height: 1.35 }
+.tone-good { color: var(--gain); font-weight: 600 }
+.tone-bad { color: var(--loss) }
+
+.actions { display: flex; gap: 8px }
+.actions button { height: 46px; min-width: 46px }
+.actions .primary { flex: 1; font-size: 1.05rem }
+
+@media (max-width: 640px), (max-height: 620px) {
+  .builder { gap: 6px }
+  .words { grid-template-columns: minmax(0, 1fr) auto minmax(0, 1fr); gap: 4px }
+  .swap { grid-area: 1 / 2 }
+  .word { flex-wrap: wrap; grid-column: auto; align-content: center; gap: 0; height: 50px; padding: 0 8px }
+  .side { flex-basis: 100%; font-size: 0.6rem; white-space: nowrap }
+  .side em { display: inline; margin-left: 0.5em }
+  .letters { font-size: 1.15rem; letter-spacing: 0.04em }
+  .letter { padding: 2px 0 }
+  .remark { font-size: 0.85rem; text-align: center }
+}

@@ -1,0 +1,90 @@
+// The controls for putting a V together and flying it. They do all that the canvas does.
+import icons { Icon }
+import ../game
+import ../rules/formation { Side, letter }
+import ../sky/scene { Member, Scene, signed }
+
+pub view Builder() {
+  <div class="builder">
+    <div class="words">
+      for side in Side.all { <Word side={side}/> }
+      <button
+        class="swap icon"
+        aria-label="Swap the two words"
+        data-tip="Swap the two words"
+        on.click={game.mirror()}
+      >
+        <Icon name={icons.arrow_up_down}/>
+      </button>
+    </div>
+    <div class="roster" role="group" aria-label="Geese">
+      for member in Scene(game.journey, game.draft).members key member.goose {
+        <GooseKey member={member}/>
+      }
+    </div>
+    <p role="status" class="remark tone-{game.remark.tone.name}">{game.remark.text}</p>
+    <div class="actions">
+      <button
+        class="icon"
+        aria-label="Take out the last goose"
+        data-tip="Take out the last goose"
+        on.click={game.erase()}
+      >
+        <Icon name={icons.delete}/>
+      </button>
+      <button on.click={game.clear()}>"Clear"</button>
+      <button
+        class="primary"
+        disabled={not game.can_fly and not game.is_ready_for_next_word}
+        on.click={game.proceed()}
+      >
+        if game.is_ready_for_next_word { "Next word" } else { "Fly" }
+      </button>
+    </div>
+  </div>
+}
+
+view Word(side: Side) {
+  live spelling = game.spelling_of(side)
+  live weather = game.journey.today()
+
+  <button
+    class="word plain spelling-{@spelling.name}"
+    id="word-{side.name}"
+    aria-pressed={game.draft.side == side}
+    on.click={game.choose_side(side)}
+  >
+    <span class="side">
+      "{side.name} arm"
+      if @weather is some(weather) and weather.windward() == side {
+        <em>"wind {signed(weather.shift(side))}"</em>
+      }
+    </span>
+    <span class="letters">{game.draft.formation.word(side)}</span>
+    if @spelling == :word { <Icon name={icons.check}/> }
+    if @spelling == :dead_end { <Icon name={icons.x}/> }
+  </button>
+}
+
+view GooseKey(member: Member) {
+  <button
+    class="goose plain"
+    id="goose-{member.goose}"
+    class.has-led={member.has_led}
+    class.worn-out={member.would_wear_out()}
+    aria-pressed={member.place != :straggling}
+    aria-label={describe(member)}
+    on.click={game.pick(member.goose)}
+  >
+    <span class="letter">{letter(member.goose)}</span>
+    <span class="now">"{member.energy}"</span>
+    <span class="after" class.gain={member.change > 0} class.loss={member.change < 0}>
+      "→{member.energy + member.change}"
+    </span>
+  </button>
+}
+
+fn describe(member: Member) -> Text {
+  turn = if member.has_led { "has led" } else { "yet to lead" }
+  "{letter(member.goose)}, {turn}, energy {member.energy}, then {member.energy + member.change}"
+}

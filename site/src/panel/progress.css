@@ -1,0 +1,28 @@
+.progress {
+  display: flex;
+  align-items: center;
+  gap: 10px;
+  padding: calc(var(--gutter) - 6px) var(--gutter) calc(var(--gutter) - 8px);
+}
+
+h2 { margin: 0; font-size: 1.1rem; white-space: nowrap }
+
+ol { display: flex; flex: 1; align-items: center; gap: 2px; min-width: 0; margin: 0; padding: 0; list-style: none }
+
+li {
+  display: grid;
+  flex: 1;
+  place-items: center;
+  height: 6px;
+  min-width: 0;
+  margin: 0;
+  border-radius: 4px;
+  background: var(--edge);
+  font-size: 0.7rem;
+  font-weight: 700;
+  line-height: 1;
+  transition: height 300ms;
+}
+
+li.today { height: 20px; background: var(--primary) }
+li.flown { height: 20px; background: var(--gold); color: var(--ink) }

@@ -1,0 +1,35 @@
+// What a player does and sees, for the page tests.
+import test_tabs { BrowserTab, css, open_tab, role }
+
+// The first route of WAYPOINTS has this weather: thermals, tailwind, calm, west wind, west wind,
+// east wind, headwind, east wind, west wind and tailwind.
+pub fn open_game() -> BrowserTab {
+  tab = open_tab("/")
+  tab.set_frame_rate(10)
+  tab
+}
+
+pub fn spell(tab: BrowserTab, letters: Str) {
+  for key in letters.lower_ascii().chars {
+    tab.press(if key == ' ' { "space" } else { "{key}" })
+  }
+}
+
+// Each day is two words, such as "WASP WIN".
+pub fn fly(tab: BrowserTab, days: [Str]) {
+  for words in days {
+    spell(tab, words)
+    tab.press("enter")
+  }
+}
+
+pub fn goose_key(goose: u8) -> Text { css("#goose-{goose}") }
+
+pub fn words(tab: BrowserTab) -> Text { tab.texts(css(".word .letters")).join("/") }
+pub fn remark(tab: BrowserTab) -> Text { tab.texts(css(".remark")).join("") }
+pub fn day(tab: BrowserTab) -> Text { tab.texts(css(".progress h2")).join("") }
+pub fn energies(tab: BrowserTab) -> Text { tab.texts(css(".goose .now")).join(" ") }
+
+pub fn previews(tab: BrowserTab) -> Text {
+  tab.texts(css(".goose .after")).join(" ").replace("→", "")
+}
