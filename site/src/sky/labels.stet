@@ -14,8 +14,11 @@ fn color_of(change: Int) -> Str {
 // The outline of the V, with today's change in each empty place.
 pub fn draw_places(pen: Pen, layout: Layout, scene: Scene) {
   weather = scene.weather else return
-  for side in Side.all { draw_arm(pen, layout, side, side == scene.draft.side) }
+  for side in Side.all {
+    draw_arm(pen, layout, side, side == scene.draft.side, weather.windward() == side)
+  }
 
+  draw_captions(pen, layout)
   next = scene.draft.formation.next_place(scene.draft.side)
   for place in places_in_the_v() {
     if scene.members.any(member => member.place == place) { continue }
@@ -23,9 +26,21 @@ pub fn draw_places(pen: Pen, layout: Layout, scene: Scene) {
   }
 }
 
-fn draw_arm(pen: Pen, layout: Layout, side: Side, is_chosen: Bool) {
+fn draw_captions(pen: Pen, layout: Layout) {
+  (unit, lead) = (layout.unit(), layout.lead())
+  size = max(unit * 0.125, 9.0)
+  for side in Side.all {
+    at = layout.in_arm(side, arm_length - 1)
+    write(pen, "{side.name.upper_ascii()} ARM", at.x + unit * 0.38 + size * 3.2, at.y, size, ink)
+  }
+
+  write(pen, "← SOUTH", lead.x - unit * 0.2, lead.y - unit * 0.95, size, ink)
+}
+
+fn draw_arm(pen: Pen, layout: Layout, side: Side, is_chosen: Bool, is_windward: Bool) {
   (lead, end) = (layout.lead(), layout.in_arm(side, arm_length - 1))
-  pen.stroke_style = if is_chosen { "rgb(255 255 255 / 0.4)" } else { "rgb(255 255 255 / 0.16)" }
+  color = if is_windward { "255 150 135" } else { "255 255 255" }
+  pen.stroke_style = "rgb({color} / {if is_chosen { 0.58 } else { 0.3 }})"
   pen.line_width = layout.unit() * 0.66
   pen.line_cap = :round
   pen.begin_path()
@@ -41,7 +56,7 @@ fn draw_place(pen: Pen, at: Point, unit: F64, change: Int, is_next: Bool) {
     fill_circle(pen, at.x, at.y, radius * 1.14)
   }
 
-  pen.fill_style = if is_next { cream } else { "rgb(255 250 240 / 0.78)" }
+  pen.fill_style = if is_next { cream } else { "rgb(255 250 240 / 0.88)" }
   fill_circle(pen, at.x, at.y, radius)
   write(pen, signed(change), at.x, at.y, max(unit * 0.2, 12.0), color_of(change))
 }

@@ -6,6 +6,10 @@ pub data Point { x: F64, y: F64 }
 
 pub fn Point.distance_to(self, other: Point) -> F64 { (@x - other.x).hypot(@y - other.y) }
 
+pub fn Point.toward(self, goal: Point, share: F64) -> Point {
+  Point { x: @x + (goal.x - @x) * share, y: @y + (goal.y - @y) * share }
+}
+
 // The canvas's size, in CSS pixels.
 pub data Layout { width: F64, height: F64 }
 
@@ -14,7 +18,7 @@ fn Layout.box_width(self) -> F64 { min(@width, @height * 1.6) }
 fn Layout.box_height(self) -> F64 { min(@height, @width * 1.05) }
 
 // The room that one goose takes.
-pub fn Layout.unit(self) -> F64 { 0.14 * min(@box_width(), @box_height()) }
+pub fn Layout.unit(self) -> F64 { min(0.122 * @box_width(), 0.135 * @box_height()) }
 
 // `across` goes from 0 to 1 over the box, and `down` from -0.5 to 0.5.
 fn Layout.point(self, across: F64, down: F64) -> Point {
@@ -29,8 +33,11 @@ pub fn Layout.in_arm(self, side: Side, rank: Size) -> Point {
 }
 
 // Each goose has its own spot for straggling, so the others don't shuffle about when it leaves.
+// Read in rows, they spell the flock's name.
 pub fn Layout.straggling(self, index: Size) -> Point {
-  @point(0.645 + 0.14 * F64(index % 3), 0.142 * F64(index / 3 - 1))
+  (row, column) = (index / 3, index % 3)
+  nudge = if row == 1 { -0.065 } else { 0.0 }
+  @point(0.645 + 0.14 * F64(column) + nudge, 0.135 * F64(row - 1) + 0.012 * F64(column - 1))
 }
 
 // `index` is the goose's position in its flock.

@@ -1,30 +1,57 @@
 // How the picture moves from frame to frame. None of this affects the game.
+import ./air { Air }
 import ./layout { Layout, Point }
-import ./paint { eased }
-import ./scene { Scene }
+import ./paint { mixed }
+import ./scene { Member, Scene }
 
 // `beat` is the angle of the wings' cycle, and `tilt` how far the goose has turned from south.
-pub data Bird { at: Point, beat: F64, tilt: F64 = 0.0 }
+pub data Bird { at: Point, beat: F64, tilt: F64 = 0.0, size: F64 = 1.0 }
 
-pub data Motion { birds: List<Bird> = [], time: F64 = 0.0 }
+// `distance` is how far the ground has moved, and `progress` follows the scene's.
+pub data Motion {
+  birds: List<Bird> = [],
+  air: Air = Air {},
+  time: F64 = 0.0,
+  distance: F64 = 0.0,
+  progress: F64 = 0.0,
+}
 
-pub fn Motion.advance(edit self, layout: Layout, scene: Scene, seconds: F64) {
-  @time += seconds
+// The time that a frame covers. For someone who has asked for less motion, everything goes
+// straight to where it belongs, and nothing moves by itself.
+pub data Frame { elapsed: F64, is_still: Bool }
+
+fn Frame.seconds(self) -> F64 {
+  if @is_still { 0.0 } else { @elapsed }
+}
+
+// How much of the way to its goal a value moves in this frame, whatever the frame rate.
+fn Frame.share(self, rate: F64) -> F64 {
+  if @is_still { 1.0 } else { 1.0 - (-rate * @elapsed).exp() }
+}
+
+const cruising_speed = 16.0
+
+pub fn Motion.advance(edit self, layout: Layout, scene: Scene, frame: Frame) {
+  @time += frame.seconds()
+  @distance += cruising_speed * frame.seconds()
+  @progress = mixed(@progress, scene.progress, frame.share(2.0))
+  @air.advance(scene.weather else :calm, frame.share(2.5), frame.seconds())
   for index, member in scene.members {
     goal = layout.spot(member.place, index)
     if index == @birds.size { @birds.push(Bird { at: goal, beat: F64(index) * 2.4 }) }
-
-    edit bird = @birds[index]
-    bird.tilt =
-      eased(bird.tilt, ((bird.at.y - goal.y) / layout.unit() * 0.4).clamp(-0.6, 0.6), 12.0, seconds)
-    bird.at = Point {
-      x: eased(bird.at.x, goal.x, 7.0, seconds),
-      y: eased(bird.at.y, goal.y, 7.0, seconds),
-    }
-
-    // The harder a place is, the faster its goose beats its wings.
-    bird.beat += seconds * (5.0 - F64(member.change) * 0.8)
+    @birds[index].fly_toward(goal, member, layout.unit(), frame)
   }
 }
 
-pub fn Bird.spread(self) -> F64 { 0.8 + 0.2 * @beat.sin() }
+fn Bird.fly_toward(edit self, goal: Point, member: Member, unit: F64, frame: Frame) {
+  @at = @at.toward(goal, frame.share(7.0))
+  @tilt = mixed(@tilt, ((@at.y - goal.y) / unit * 0.5).clamp(-0.6, 0.6), frame.share(12.0))
+
+  // A goose rises toward us as it joins the V.
+  @size = mixed(@size, if member.place == :straggling { 1.0 } else { 1.22 }, frame.share(7.0))
+
+  // The harder a place is, the faster its goose beats its wings.
+  @beat += frame.seconds() * (5.0 - F64(member.change) * 0.8)
+}
+
+pub fn Bird.spread(self) -> F64 { 0.85 + 0.2 * @beat.sin() }

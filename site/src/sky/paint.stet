@@ -28,7 +28,13 @@ pub fn write(pen: Pen, text: Str, x: F64, y: F64, size: F64, color: Str) {
   pen.fill_text(text, x, y + size * 0.06)
 }
 
-// Moves a value part of the way to its goal, by the same amount per second at any frame rate.
-pub fn eased(value: F64, goal: F64, rate: F64, seconds: F64) -> F64 {
-  goal + (value - goal) * (-rate * seconds).exp()
+// A number from 0 to 1 that looks random, but is always the same for the same arguments.
+pub fn noise(a: Int, b: Int, c: Int) -> F64 {
+  wave = (F64(a) * 127.1 + F64(b) * 311.7 + F64(c) * 74.7).sin() * 43_758.5453
+  wave - wave.floor()
 }
+
+pub fn mixed(from: F64, to: F64, share: F64) -> F64 { from + (to - from) * share }
+
+// Wraps a value into the range from 0 to `length`.
+pub fn wrapped(value: F64, length: F64) -> F64 { value - (value / length).floor() * length }

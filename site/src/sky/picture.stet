@@ -1,15 +1,17 @@
 // Paints one frame, from the ground up.
 import browser
+import ./air { draw_air }
 import ./goose_art { draw_goose, draw_shadow }
 import ./labels { draw_badge, draw_places, draw_tag }
+import ./land { draw_land }
 import ./layout { Layout }
 import ./motion { Bird, Motion }
 import ./paint { Pen }
 import ./scene { Scene }
 
 pub fn draw_picture(pen: Pen, layout: Layout, scene: Scene, motion: Motion) {
-  pen.fill_style = "#8fb3a0"
-  pen.fill_rect(0, 0, layout.width, layout.height)
+  draw_land(pen, layout, motion.distance, motion.progress)
+  draw_air(pen, layout, motion.air, motion.distance, motion.time)
 
   unit = layout.unit()
   for bird in motion.birds {
@@ -18,7 +20,7 @@ pub fn draw_picture(pen: Pen, layout: Layout, scene: Scene, motion: Motion) {
 
   draw_places(pen, layout, scene)
   for bird in motion.birds {
-    draw_at(pen, bird, 0.0, unit * 1.18, () => draw_goose(pen, bird.spread()))
+    draw_at(pen, bird, 0.0, unit * bird.size, () => draw_goose(pen, bird.spread()))
   }
 
   for index, bird in motion.birds {

@@ -6,8 +6,8 @@ import ../rules/weather { Weather }
 
 pub data Member { goose: Goose, place: Place, energy: Int, change: Int, has_led: Bool }
 
-// There's no weather once the flock is home.
-pub data Scene { members: List<Member>, draft: Draft, weather: Weather? }
+// There's no weather once the flock is home. `progress` goes from 0 in the north to 1 at home.
+pub data Scene { members: List<Member>, draft: Draft, weather: Weather?, progress: F64 }
 
 pub fn Scene.new(journey: Journey, draft: Draft) -> Scene {
   members = journey.route.flock.geese.map(goose => Member {
@@ -18,7 +18,8 @@ pub fn Scene.new(journey: Journey, draft: Draft) -> Scene {
     has_led: journey.has_led(goose),
   })
 
-  Scene { members, draft, weather: journey.today() }
+  progress = F64(journey.flown.size) / F64(journey.route.days())
+  Scene { members, draft, weather: journey.today(), progress }
 }
 
 pub fn Member.would_wear_out(self) -> Bool { @energy + @change <= 0 }

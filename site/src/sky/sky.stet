@@ -2,7 +2,7 @@
 import browser
 import ../game
 import ./layout { Layout }
-import ./motion { Motion }
+import ./motion { Frame, Motion }
 import ./picture { draw_picture }
 
 var motion = Motion {}
@@ -14,10 +14,11 @@ fn animate(canvas: HTMLCanvasElement) {
     now = await Window.next_frame()
 
     // A hidden tab gets no frames, so a long gap counts as a short one.
-    seconds = min(now - last_frame, 250.0) / 1000.0
+    elapsed = min(now - last_frame, 250.0) / 1000.0
     last_frame = now
     layout = fit(canvas, pen)
-    @motion.advance(layout, game.scene, seconds)
+    is_still = Window.matches_media("(prefers-reduced-motion: reduce)")
+    @motion.advance(layout, game.scene, Frame { elapsed, is_still })
     draw_picture(pen, layout, game.scene, @motion)
   }
 }
