@@ -51,6 +51,7 @@ h1 { margin: 0 auto 0 0; font-size: 1.45rem; font-style: italic; white-space: no
 /* The canvas is taken out of the flow, or its own pixels would prop its box open. */
 .sky { grid-area: sky; position: relative; min-height: 300px }
 .sky canvas { position: absolute; inset: 0; width: 100%; height: 100%; touch-action: none }
+.sky.over-goose { cursor: pointer }
 
 .progress { grid-area: progress }
 .forecast { grid-area: forecast }

@@ -13,7 +13,7 @@ view Page() {
     </header>
 
     // After a click, Enter should fly the flock, and not press the same button again.
-    <div class="play" on.click={if event.click_count > 0 { keys.take_focus() }}>
+    <div class="play" role="presentation" on.click={if event.click_count > 0 { keys.take_focus() }}>
       <Progress/>
       <Forecast/>
       <Sky/>

@@ -45,6 +45,7 @@ pub fn type_letter(goose: Goose) {
 }
 
 pub fn pick(goose: Goose) { change_draft(it => it.pick(goose)) }
+pub fn move(goose: Goose, place: Place) { change_draft(it => it.move(goose, place)) }
 pub fn choose_side(side: Side) { change_draft(it => it.side = side) }
 pub fn switch_side() { change_draft(it => it.switch_side()) }
 pub fn mirror() { change_draft(it => it.mirror()) }

@@ -1,10 +1,12 @@
 // What a player does and sees, for the page tests.
-import test_tabs { BrowserTab, css, open_tab, role }
+import test_tabs { BrowserTab, css, open_blank_tab }
 
 // The first route of WAYPOINTS has this weather: thermals, tailwind, calm, west wind, west wind,
 // east wind, headwind, east wind, west wind and tailwind.
-pub fn open_game() -> BrowserTab {
-  tab = open_tab("/")
+pub fn open_game(is_touch: Bool = false) -> BrowserTab {
+  tab = open_blank_tab()
+  if is_touch { tab.add_touch_screen() }
+  tab.visit("/")
   tab.set_frame_rate(10)
   tab
 }

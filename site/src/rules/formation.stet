@@ -100,6 +100,6 @@ pub fn Formation.put(edit self, goose: Goose, place: Place) -> Bool {
 }
 
 // The same two words, each in the other's arm.
-pub fn Formation.mirrored(self) -> Formation {
+pub fn Formation.mirrored(take self) -> Formation {
   Formation { leader: @leader, west: @east, east: @west }
 }

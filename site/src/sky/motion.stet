@@ -2,6 +2,7 @@
 import ./air { Air }
 import ./layout { Layout, Point }
 import ./paint { mixed }
+import ./pointer { Grip }
 import ./scene { Member, Scene }
 
 // `beat` is the angle of the wings' cycle, and `tilt` how far the goose has turned from south.
@@ -31,7 +32,7 @@ fn Frame.share(self, rate: F64) -> F64 {
 
 const cruising_speed = 16.0
 
-pub fn Motion.advance(edit self, layout: Layout, scene: Scene, frame: Frame) {
+pub fn Motion.advance(edit self, layout: Layout, scene: Scene, grip: Grip?, frame: Frame) {
   @time += frame.seconds()
   @distance += cruising_speed * frame.seconds()
   @progress = mixed(@progress, scene.progress, frame.share(2.0))
@@ -40,6 +41,9 @@ pub fn Motion.advance(edit self, layout: Layout, scene: Scene, frame: Frame) {
     goal = layout.spot(member.place, index)
     if index == @birds.size { @birds.push(Bird { at: goal, beat: F64(index) * 2.4 }) }
     @birds[index].fly_toward(goal, member, layout.unit(), frame)
+    if grip is some(held) and held.carried() == member.goose {
+      @birds[index] = Bird { ..@birds[index], at: held.at, tilt: 0.0 }
+    }
   }
 }
 

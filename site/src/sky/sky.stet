@@ -1,11 +1,14 @@
-// The canvas, and the loop that keeps it painted.
+// The canvas, the loop that keeps it painted, and the pointer on it.
 import browser
 import ../game
-import ./layout { Layout }
+import ./layout { Layout, Point }
 import ./motion { Frame, Motion }
 import ./picture { draw_picture }
+import ./pointer { Grip, goose_at }
 
 var motion = Motion {}
+var grip: Grip? = none
+var is_over_goose = false
 
 fn animate(canvas: HTMLCanvasElement) {
   pen = canvas.get_context("2d") else return
@@ -18,7 +21,7 @@ fn animate(canvas: HTMLCanvasElement) {
     last_frame = now
     layout = fit(canvas, pen)
     is_still = Window.matches_media("(prefers-reduced-motion: reduce)")
-    @motion.advance(layout, game.scene, Frame { elapsed, is_still })
+    @motion.advance(layout, game.scene, @grip, Frame { elapsed, is_still })
     draw_picture(pen, layout, game.scene, @motion)
   }
 }
@@ -39,12 +42,40 @@ fn fit(canvas: HTMLCanvasElement, pen: CanvasRenderingContext2D) -> Layout {
   layout
 }
 
+fn point_of(event: PointerEvent) -> Point { Point { x: event.x, y: event.y } }
+fn layout_of(event: PointerEvent) -> Layout { Layout { width: event.width, height: event.height } }
+
+// Only one pointer counts at a time.
+fn press(event: PointerEvent) {
+  if event.button != 0 or (@grip is some(grip) and grip.pointer != event.id) { return }
+  @grip = Grip(event.id, point_of(event), layout_of(event), game.scene)
+}
+
+fn follow(event: PointerEvent) {
+  @is_over_goose = goose_at(point_of(event), layout_of(event), game.scene) is not none
+  if edit @grip is some(grip) and grip.pointer == event.id { grip.move_to(point_of(event)) }
+}
+
+fn release(event: PointerEvent) {
+  if @grip?.pointer != event.id { return }
+  gesture = @grip.take()?.released(layout_of(event)) else return
+  match gesture {
+    :pick(goose) => game.pick(goose)
+    :move(goose, place) => game.move(goose, place)
+    :choose_side(side) => game.choose_side(side)
+  }
+}
+
 pub view Sky() {
-  <div class="sky">
+  <div class="sky" class.over-goose={@is_over_goose}>
     <canvas
       role="img"
       aria-label="The flock, seen from above"
       on.mount={await animate(element)}
+      on.pointerdown={press(event)}
+      on.pointermove={follow(event)}
+      on.pointerup={release(event)}
+      on.pointercancel={if @grip?.pointer == event.id { @grip = none }}
     ></canvas>
   </div>
 }

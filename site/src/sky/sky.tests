@@ -1,7 +1,22 @@
 import test_tabs { BrowserTab, TestColor, css, wait }
-import ../player { open_game }
+import ../player { fly, open_game, spell, words }
+import ./layout { Layout, Point }
 
 with test_tabs
+
+fn measure(tab: BrowserTab) -> Layout {
+  box = tab.bounding_box(css("canvas"))
+  Layout { width: box.width, height: box.height }
+}
+
+fn click_at(tab: BrowserTab, at: Point) { drag(tab, at, at) }
+
+fn drag(tab: BrowserTab, from: Point, to: Point) {
+  tab.point_at(css("canvas"), from.x, from.y)
+  tab.pointer_down()
+  tab.point_at(css("canvas"), to.x, to.y)
+  tab.pointer_up()
+}
 
 fn top_edge(tab: BrowserTab) -> List<TestColor> {
   List.filled_by(20, i => tab.color_at(css("canvas"), 10.0 + 30.0 * F64(i), 8.0))
@@ -19,4 +34,49 @@ test "the land goes by, unless the player has asked for less motion" {
   still = top_edge(tab)
   wait(1s)
   expect top_edge(tab) == still
+}
+
+// The stragglers' spots are numbered by the letters of WAYPOINTS.
+test "clicks on the canvas spell both words, and take a goose out again" {
+  tab = open_game()
+  layout = measure(tab)
+  for index in [7, 4, 3] { click_at(tab, layout.straggling(index)) }
+  click_at(tab, layout.in_arm(:east, 2))
+  for index in [1, 6] { click_at(tab, layout.straggling(index)) }
+  expect words(tab) == "TOP/TAN"
+  click_at(tab, layout.in_arm(:west, 0))
+  expect words(tab) == "TP/TAN"
+
+  // The spot that T left is empty sky now.
+  click_at(tab, layout.straggling(7))
+  expect words(tab) == "TP/TAN"
+}
+
+test "a goose can be dragged into an arm, to the lead, and out of the V" {
+  tab = open_game()
+  layout = measure(tab)
+  spell(tab, "top tan")
+  drag(tab, layout.straggling(5), layout.in_arm(:east, 1))
+  expect words(tab) == "TOP/TAIN"
+  drag(tab, layout.in_arm(:west, 1), layout.lead())
+  expect words(tab) == "PO/PAIN"
+  drag(tab, layout.in_arm(:east, 0), Point { x: 20.0, y: 20.0 })
+  expect words(tab) == "PO/PIN"
+}
+
+test "an interrupted drag changes nothing, and a second finger is ignored" {
+  tab = open_game(is_touch: true)
+  layout = measure(tab)
+  (w, y, lead) = (layout.straggling(0), layout.straggling(2), layout.lead())
+  tab.finger_down(css("canvas"), w.x, w.y)
+  tab.finger_move(css("canvas"), lead.x, lead.y)
+  tab.cancel_touch()
+  expect words(tab) == "/"
+
+  tab.finger_down(css("canvas"), w.x, w.y)
+  tab.finger_down(css("canvas"), y.x, y.y, finger: 2)
+  tab.finger_up(finger: 2)
+  tab.finger_move(css("canvas"), lead.x, lead.y)
+  tab.finger_up()
+  expect words(tab) == "W/W"
 }
