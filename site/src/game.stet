@@ -12,8 +12,12 @@ pub var draft = Draft {}
 // What was wrong with the last key or click, if anything.
 var slip: Slip? = none
 
+// The day that has just been flown, while the canvas is still showing it.
+var flight: Scene? = none
+
 pub live flock = @journey.route.flock
-pub live scene = Scene(@journey, @draft)
+pub live scene_now = Scene(@journey, @draft)
+pub live scene = @flight else @scene_now
 
 pub live remark = if @slip is some(slip) {
   remark_on_slip(slip)
@@ -32,6 +36,7 @@ pub fn spelling_of(side: Side) -> Spelling { spelling(@flock, @draft.formation.w
 fn change_draft(change: fn(edit Draft) fails Slip) {
   if @journey.is_home() { return }
   @slip = none
+  @flight = none
   change(edit @draft) catch slip { @slip = slip }
 }
 
@@ -56,8 +61,19 @@ pub fn clear() { change_draft(it => it = Draft {}) }
 pub fn proceed() {
   if @is_ready_for_next_word { return switch_side() }
   @slip = none
+  before = copy @scene_now
   @journey.fly(@draft.formation) catch _ { return }
   clear_draft()
+  show_flight(before.flying_to(@scene_now))
+}
+
+// The day has already counted, so the player can cut this short by starting on the next.
+action show_flight(scene: Scene) {
+  restart if running
+
+  @flight = scene
+  await sleep(1800ms)
+  @flight = none
 }
 
 pub fn go_back_a_day() {
@@ -71,4 +87,5 @@ pub fn go_back_a_day() {
 fn clear_draft() {
   @draft = Draft {}
   @slip = none
+  @flight = none
 }

@@ -35,3 +35,8 @@ pub fn energies(tab: BrowserTab) -> Text { tab.texts(css(".goose .now")).join(" 
 pub fn previews(tab: BrowserTab) -> Text {
   tab.texts(css(".goose .after")).join(" ").replace("→", "")
 }
+
+pub const known_way: [Str] = [
+  "ANY ATOP", "IN IOTA", "PAWS POINT", "ON OATS", "NAP NOISY", "SPAWN STY", "TWINS TYPO",
+  "WAIST WON", "YIP YAWNS", "STONY SWAP",
+]

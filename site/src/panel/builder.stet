@@ -2,7 +2,7 @@
 import icons { Icon }
 import ../game
 import ../rules/formation { Side, letter }
-import ../sky/scene { Member, Scene, signed }
+import ../sky/scene { Member, signed }
 
 pub view Builder() {
   <div class="builder">
@@ -18,7 +18,7 @@ pub view Builder() {
       </button>
     </div>
     <div class="roster" role="group" aria-label="Geese">
-      for member in Scene(game.journey, game.draft).members key member.goose {
+      for member in game.scene_now.members key member.goose {
         <GooseKey member={member}/>
       }
     </div>

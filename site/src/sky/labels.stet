@@ -14,6 +14,7 @@ fn color_of(change: Int) -> Str {
 // The outline of the V, with today's change in each empty place.
 pub fn draw_places(pen: Pen, layout: Layout, scene: Scene) {
   weather = scene.weather else return
+  if scene.is_flying { return }
   for side in Side.all {
     draw_arm(pen, layout, side, side == scene.draft.side, weather.windward() == side)
   }
@@ -87,7 +88,7 @@ pub fn draw_badge(pen: Pen, at: Point, unit: F64, member: Member) {
 }
 
 // A tag under a goose, with its energy on the left and today's change on the right.
-pub fn draw_tag(pen: Pen, at: Point, unit: F64, member: Member) {
+pub fn draw_tag(pen: Pen, at: Point, unit: F64, member: Member, shows_change: Bool) {
   size = max(unit * 0.155, 11.0)
   (half, height) = (size * 1.85, size * 1.4)
   y = at.y + unit * 0.25 + height / 2.0
@@ -95,6 +96,8 @@ pub fn draw_tag(pen: Pen, at: Point, unit: F64, member: Member) {
   pen.begin_path()
   pen.round_rect(at.x - half, y - height / 2.0, half * 2.0, height, [height / 2.0])
   pen.fill()
+  if not shows_change { return write(pen, "{member.energy}", at.x, y, size, cream) }
+
   pen.fill_style = color_of(member.change)
   pen.begin_path()
   pen.round_rect(at.x, y - height / 2.0, half, height, [0.0, height / 2.0, height / 2.0, 0.0])

@@ -19,7 +19,7 @@ pub fn draw_land(pen: Pen, layout: Layout, distance: F64, progress: F64) {
   pen.fill_style = country.ground.css()
   pen.fill_rect(0, 0, layout.width, layout.height)
 
-  zoom = max(layout.unit() / 95.0, max(layout.width / 2000.0, layout.height / 1400.0))
+  zoom = zoom_of(layout)
   view = View { left: -distance, width: layout.width / zoom, height: layout.height / zoom }
   pen.save()
   pen.scale(zoom, zoom)
@@ -30,6 +30,11 @@ pub fn draw_land(pen: Pen, layout: Layout, distance: F64, progress: F64) {
   draw_river(pen, view)
   for cell in view.cells(130.0) { draw_wood_or_pond(pen, cell, view, country) }
   pen.restore()
+}
+
+// How many pixels one step of the ground takes. A huge window gets no more cells than a large one.
+pub fn zoom_of(layout: Layout) -> F64 {
+  max(layout.unit() / 95.0, max(layout.width / 2000.0, layout.height / 1400.0))
 }
 
 // The cells in view, with one more all round, since a cell's picture may spill over its edge.

@@ -40,6 +40,18 @@ pub fn Layout.straggling(self, index: Size) -> Point {
   @point(0.645 + 0.14 * F64(column) + nudge, 0.135 * F64(row - 1) + 0.012 * F64(column - 1))
 }
 
+// A point of the lake at home. Its shore is at a `reach` of 1.
+pub fn Layout.on_lake(self, angle: F64, reach: F64) -> Point {
+  radius = reach * (1.0 + 0.07 * (angle * 3.0 + 1.0).sin() + 0.04 * (angle * 5.0).sin())
+  @point(0.5 + 0.5 * radius * angle.cos(), 0.4 * radius * angle.sin())
+}
+
+// At home, the geese swim in three rows that spell the flock's name.
+pub fn Layout.swimming(self, index: Size) -> Point {
+  (row, column) = (F64(index / 3 - 1), F64(index % 3 - 1))
+  @point(0.5 + 0.2 * column + 0.045 * row, 0.165 * row - 0.025 * column)
+}
+
 // `index` is the goose's position in its flock.
 pub fn Layout.spot(self, place: Place, index: Size) -> Point {
   match place {

@@ -8,13 +8,16 @@ import ./scene { Member, Scene }
 // `beat` is the angle of the wings' cycle, and `tilt` how far the goose has turned from south.
 pub data Bird { at: Point, beat: F64, tilt: F64 = 0.0, size: F64 = 1.0 }
 
-// `distance` is how far the ground has moved, and `progress` follows the scene's.
+// `distance` is how far the ground has moved, and `progress` follows the scene's. `rush` rises to
+// 1 while a day is flown, and `landing` does once the flock is home.
 pub data Motion {
   birds: List<Bird> = [],
   air: Air = Air {},
   time: F64 = 0.0,
   distance: F64 = 0.0,
   progress: F64 = 0.0,
+  rush: F64 = 0.0,
+  landing: F64 = 0.0,
 }
 
 // The time that a frame covers. For someone who has asked for less motion, everything goes
@@ -30,17 +33,22 @@ fn Frame.share(self, rate: F64) -> F64 {
   if @is_still { 1.0 } else { 1.0 - (-rate * @elapsed).exp() }
 }
 
-const cruising_speed = 16.0
+const idle_speed = 16.0
+const flying_speed = 750.0
 
 pub fn Motion.advance(edit self, layout: Layout, scene: Scene, grip: Grip?, frame: Frame) {
   @time += frame.seconds()
-  @distance += cruising_speed * frame.seconds()
+  @rush =
+    mixed(@rush, if scene.is_flying and not frame.is_still { 1.0 } else { 0.0 }, frame.share(3.0))
+  @landing = mixed(@landing, if scene.is_home() { 1.0 } else { 0.0 }, frame.share(1.8))
+  @distance += mixed(idle_speed, flying_speed, @rush) * (1.0 - @landing) * frame.seconds()
   @progress = mixed(@progress, scene.progress, frame.share(2.0))
   @air.advance(scene.weather else :calm, frame.share(2.5), frame.seconds())
   for index, member in scene.members {
-    goal = layout.spot(member.place, index)
+    goal = if scene.is_home() { layout.swimming(index) } else { layout.spot(member.place, index) }
     if index == @birds.size { @birds.push(Bird { at: goal, beat: F64(index) * 2.4 }) }
     @birds[index].fly_toward(goal, member, layout.unit(), frame)
+    @birds[index].beat += @rush * 8.0 * frame.seconds()
     if grip is some(held) and held.carried() == member.goose {
       @birds[index] = Bird { ..@birds[index], at: held.at, tilt: 0.0 }
     }
@@ -58,4 +66,9 @@ fn Bird.fly_toward(edit self, goal: Point, member: Member, unit: F64, frame: Fra
   @beat += frame.seconds() * (5.0 - F64(member.change) * 0.8)
 }
 
-pub fn Bird.spread(self) -> F64 { 0.85 + 0.2 * @beat.sin() }
+// How firmly the geese are on the water, which is only at the very end of the landing.
+pub fn Motion.afloat(self) -> F64 { ((@landing - 0.85) * 8.0).clamp(0.0, 1.0) }
+
+pub fn Motion.spread_of(self, bird: Bird) -> F64 {
+  mixed(0.85 + 0.2 * bird.beat.sin(), 0.22, @afloat())
+}

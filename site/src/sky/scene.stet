@@ -7,7 +7,13 @@ import ../rules/weather { Weather }
 pub data Member { goose: Goose, place: Place, energy: Int, change: Int, has_led: Bool }
 
 // There's no weather once the flock is home. `progress` goes from 0 in the north to 1 at home.
-pub data Scene { members: List<Member>, draft: Draft, weather: Weather?, progress: F64 }
+pub data Scene {
+  members: List<Member>,
+  draft: Draft,
+  weather: Weather?,
+  progress: F64,
+  is_flying: Bool = false,
+}
 
 pub fn Scene.new(journey: Journey, draft: Draft) -> Scene {
   members = journey.route.flock.geese.map(goose => Member {
@@ -21,6 +27,13 @@ pub fn Scene.new(journey: Journey, draft: Draft) -> Scene {
   progress = F64(journey.flown.size) / F64(journey.route.days())
   Scene { members, draft, weather: journey.today(), progress }
 }
+
+// The day that has just been flown, shown on its way to `after`.
+pub fn Scene.flying_to(take self, after: Scene) -> Scene {
+  Scene { ..self, progress: after.progress, is_flying: true }
+}
+
+pub fn Scene.is_home(self) -> Bool { @weather is none }
 
 pub fn Member.would_wear_out(self) -> Bool { @energy + @change <= 0 }
 

@@ -47,12 +47,14 @@ fn layout_of(event: PointerEvent) -> Layout { Layout { width: event.width, heigh
 
 // Only one pointer counts at a time.
 fn press(event: PointerEvent) {
-  if event.button != 0 or (@grip is some(grip) and grip.pointer != event.id) { return }
+  if event.button != 0 or game.scene.is_home() { return }
+  if @grip is some(grip) and grip.pointer != event.id { return }
   @grip = Grip(event.id, point_of(event), layout_of(event), game.scene)
 }
 
 fn follow(event: PointerEvent) {
-  @is_over_goose = goose_at(point_of(event), layout_of(event), game.scene) is not none
+  goose = goose_at(point_of(event), layout_of(event), game.scene)
+  @is_over_goose = goose is not none and not game.scene.is_home()
   if edit @grip is some(grip) and grip.pointer == event.id { grip.move_to(point_of(event)) }
 }
 

@@ -1,5 +1,5 @@
 import test_tabs { BrowserTab, TestColor, css, wait }
-import ../player { fly, open_game, spell, words }
+import ../player { fly, known_way, open_game, spell, words }
 import ./layout { Layout, Point }
 
 with test_tabs
@@ -79,4 +79,40 @@ test "an interrupted drag changes nothing, and a second finger is ignored" {
   tab.finger_move(css("canvas"), lead.x, lead.y)
   tab.finger_up()
   expect words(tab) == "W/W"
+}
+
+// The color of a badge, just inside its ring, where the letter doesn't reach.
+fn badge_color(tab: BrowserTab, at: Point) -> Text {
+  color = tab.color_at(css("canvas"), at.x, at.y - measure(tab).unit() * 0.16)
+  match (color.r, color.g, color.b) {
+    (255, 250, 240) => "cream"
+    (255, 209, 102) => "gold"
+    else => "no badge"
+  }
+}
+
+test "the V is shown in flight, and then its geese fall out with the leader in gold" {
+  set_time_limit(120s)
+  tab = open_game()
+  layout = measure(tab)
+  fly(tab, ["WASP WIN"])
+  wait(1500ms)
+  spots = [layout.lead(), layout.in_arm(:west, 2), layout.in_arm(:east, 1), layout.in_arm(:east, 2)]
+  expect spots.map(at => badge_color(tab, at)) == ["cream", "cream", "cream", "no badge"]
+  wait(2s)
+  expect badge_color(tab, layout.straggling(0)) == "gold"
+  expect badge_color(tab, layout.straggling(1)) == "cream"
+}
+
+test "the flock lands on a lake" {
+  set_time_limit(120s)
+  tab = open_game()
+  tab.set_frame_rate(4)
+  layout = measure(tab)
+  fly(tab, known_way)
+  wait(6s)
+  for index in 0..9 { expect badge_color(tab, layout.swimming(index)) == "gold" }
+  at = layout.on_lake(0.0, 0.75)
+  color = tab.color_at(css("canvas"), at.x, at.y)
+  expect color.b > color.g > color.r
 }
