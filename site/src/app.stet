@@ -1,24 +1,43 @@
 // Two Words Flying South. The rules are in rules/, the canvas in sky/ and the controls in panel/.
+import icons { Icon }
+import widgets/dialog
 import widgets/tooltips
+import ./dialogs/flocks { Flocks }
+import ./game
 import ./keys
+import ./panel/arrival { Arrival }
 import ./panel/builder { Builder }
 import ./panel/forecast { Forecast }
 import ./panel/progress { Progress }
 import ./sky/sky { Sky }
 
+type Sheet = flocks
+
+var sheet: Sheet? = none
+
 view Page() {
   <main id="game" tabindex="-1" on.keydown={keys.press(event)}>
     <header>
       <h1>"Two Words Flying South"</h1>
+      <SheetButton label="Flocks" icon={icons.bird} opens={:flocks}/>
     </header>
 
     // After a click, Enter should fly the flock, and not press the same button again.
     <div class="play" role="presentation" on.click={if event.click_count > 0 { keys.take_focus() }}>
       <Progress/>
-      <Forecast/>
+      if not game.journey.is_home() { <Forecast/> }
       <Sky/>
-      <Builder/>
+      if game.journey.is_home() { <Arrival/> } else { <Builder/> }
     </div>
+    if @sheet == :flocks { <Flocks on.close={@sheet = none}/> }
+    <dialog.ConfirmDialog/>
     <tooltips.Tooltips/>
   </main>
+}
+
+view SheetButton(label: Str, icon: icons.Drawing, opens: Sheet) {
+  <button class="ghost" aria-label={label} on.click={@sheet = opens}>
+    <Icon name={icon}/>
+    <span class="wide-only">{label}</span>
+  </button>
 }

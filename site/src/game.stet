@@ -1,12 +1,24 @@
 // The game's state, and everything that the player can do to it.
+import storage
 import ./rules/coach { Spelling, remark_on, remark_on_slip, spelling }
 import ./rules/course { Course }
 import ./rules/draft { Draft, Slip }
 import ./rules/formation { Goose, Place, Side }
-import ./rules/journey { Journey }
+import ./rules/logbook { Logbook, Trip }
 import ./sky/scene { Scene }
 
-pub var journey = Journey(Course.waypoints.route(1))
+// Another tab may be flying the same journey, so what it saves begins a new day here too.
+pub live logbook =
+  storage.slot("two-words-flying-south", Logbook {}, on.outside_change: begin_day())
+
+pub live course = @logbook.value.course
+pub live trip = @logbook.value.trip_on(@course)
+
+// The route takes a search, so it follows the seed alone, and not the rest of the trip.
+live seed = @trip.seed
+live route = @course.route(@seed)
+pub live journey = @trip.resume(@route)
+
 pub var draft = Draft {}
 
 // What was wrong with the last key or click, if anything.
@@ -15,7 +27,7 @@ var slip: Slip? = none
 // The day that has just been flown, while the canvas is still showing it.
 var flight: Scene? = none
 
-pub live flock = @journey.route.flock
+pub live flock = @route.flock
 pub live scene_now = Scene(@journey, @draft)
 pub live scene = @flight else @scene_now
 
@@ -62,8 +74,9 @@ pub fn proceed() {
   if @is_ready_for_next_word { return switch_side() }
   @slip = none
   before = copy @scene_now
-  @journey.fly(@draft.formation) catch _ { return }
-  clear_draft()
+  var journey_after = copy @journey
+  journey_after.fly(@draft.formation) catch _ { return }
+  save(@trip.recording(journey_after))
   show_flight(before.flying_to(@scene_now))
 }
 
@@ -77,14 +90,27 @@ action show_flight(scene: Scene) {
 }
 
 pub fn go_back_a_day() {
-  if @journey.flown.is_empty() { return }
-  last = copy @journey.flown[@journey.flown.size - 1]
-  @journey = @journey.rewound_to(@journey.flown.size - 1)
-  clear_draft()
+  last = copy (@journey.flown.last() else return)
+  save(@trip.recording(@journey.rewound_to(@journey.flown.size - 1)))
   @draft.formation = last.formation
 }
 
-fn clear_draft() {
+pub fn start_over() { save(@trip.restarted(@seed)) }
+pub fn change_weather() { save(@trip.restarted(2 + Random.below(1_000_000_000))) }
+
+pub fn choose_course(course: Course) {
+  if course == @course { return }
+  @logbook.change(it => it.course = course)
+  begin_day()
+}
+
+fn save(trip: Trip) {
+  name = @course.name
+  @logbook.change(it => it.trips[name] = trip)
+  begin_day()
+}
+
+fn begin_day() {
   @draft = Draft {}
   @slip = none
   @flight = none

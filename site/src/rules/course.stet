@@ -1,4 +1,5 @@
 // The migrations that a player can choose from, and how each gets its weather.
+import json { Json }
 import random
 import ./flock { Flock, formations_of }
 import ./route { Route }
@@ -14,6 +15,8 @@ pub table Course | letters: Str | level: Str | days: Size | reserve: Int {
   wayfinder      | "WAYFINDER"  | "Wild"     | 14         | 3
   dragonfly      | "DRAGONFLY"  | "Wild"     | 16         | 3
 }
+
+pub Course is Json
 
 // The weather is dealt from this, like cards, so that no route gets only one kind.
 const deck: List<Weather> = [

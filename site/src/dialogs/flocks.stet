@@ -1,0 +1,80 @@
+// Choosing a flock, or starting this one over.
+import widgets/dialog
+import ../game
+import ../panel/feathers { Feathers }
+import ../rules/course { Course }
+import ./frame { Frame }
+
+pub view Flocks(on.close) {
+  // Only a journey that's under way is worth a question.
+  fn may_abandon() -> Bool {
+    if game.journey.flown.is_empty() or game.journey.is_home() { return true }
+    await dialog.confirm(
+      "Go back to the first day?",
+      detail: "The days that {game.course.letters} has flown will be lost.",
+      accept: "Go back",
+    )
+  }
+
+  <Frame title="Flocks" on.close={on.close()}>
+    <div class="courses">
+      for course in Course.all {
+        <CourseCard
+          course={course}
+          on.choose={
+            game.choose_course(course)
+            on.close()
+          }
+        />
+      }
+    </div>
+    <footer>
+      <p>"{game.course.letters} can set out again, in the same weather or in new."</p>
+      <button
+        on.click={
+          if await may_abandon() {
+            game.start_over()
+            await on.close()
+          }
+        }
+      >
+        "Start over"
+      </button>
+      <button
+        on.click={
+          if await may_abandon() {
+            game.change_weather()
+            await on.close()
+          }
+        }
+      >
+        "New weather"
+      </button>
+    </footer>
+  </Frame>
+}
+
+view CourseCard(course: Course, on.choose) {
+  live trip = game.logbook.value.trip_on(course)
+  live flown = @trip.days.size
+
+  <button
+    class="course plain"
+    id="course-{course.name}"
+    aria-current={course == game.course}
+    on.click={on.choose()}
+  >
+    <strong>{course.letters}</strong>
+    <small>"{course.level}, {course.days} days"</small>
+    <span class="standing">
+      if @flown >= course.days {
+        "Home"
+      } else if @flown > 0 {
+        "On day {@flown + 1}"
+      } else {
+        "Not started"
+      }
+    </span>
+    <Feathers count={@trip.best}/>
+  </button>
+}

@@ -1,0 +1,49 @@
+// What's shown once the flock is home.
+import ../game
+import ../rules/course { Course }
+import ../rules/logbook { Score }
+import ./feathers { Feather }
+
+pub view Arrival() {
+  live score = Score(game.journey, game.trip.was_helped)
+
+  <section class="arrival" aria-label="Result">
+    <h2 role="status">"All nine are home"</h2>
+    <ul>
+      <Goal
+        is_met={true}
+        title="Every goose took its turn"
+        detail="{game.journey.flown.size} days, and nobody wore out"
+      />
+      <Goal
+        is_met={not @score.was_helped}
+        title="Find your own way"
+        detail={if @score.was_helped { "You had help this time" } else { "You needed no hints" }}
+      />
+      <Goal
+        is_met={@score.meets_target()}
+        title="Land as fresh as the old gander"
+        detail="Your flock has {@score.energy} energy, and his had {@score.target}"
+      />
+    </ul>
+    <div class="actions">
+      <button on.click={game.change_weather()}>"New weather"</button>
+      if Course.all.get(Int(game.course) + 1) is some(next) {
+        <button class="primary" on.click={game.choose_course(next)}>"On to {next.letters}"</button>
+      }
+    </div>
+  </section>
+}
+
+view Goal(is_met: Bool, title: Str, detail: Str) {
+  <li class.met={is_met}>
+    <Feather is_earned={is_met}/>
+    <div>
+      <strong>{title}</strong>
+      <small>{detail}</small>
+      <span class="sr-only">
+        if is_met { "Feather earned" } else { "Feather missed" }
+      </span>
+    </div>
+  </li>
+}
