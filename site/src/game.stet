@@ -1,10 +1,12 @@
 // The game's state, and everything that the player can do to it.
 import storage
-import ./rules/coach { Spelling, remark_on, remark_on_slip, spelling }
+import ./rules/advice
+import ./rules/coach { Remark, Spelling, hint, remark_on, remark_on_slip, spelling }
 import ./rules/course { Course }
 import ./rules/draft { Draft, Slip }
 import ./rules/formation { Goose, Place, Side }
 import ./rules/logbook { Logbook, Trip }
+import ./rules/route { Route }
 import ./sky/scene { Scene }
 
 // Another tab may be flying the same journey, so what it saves begins a new day here too.
@@ -21,8 +23,15 @@ pub live journey = @trip.resume(@route)
 
 pub var draft = Draft {}
 
-// What was wrong with the last key or click, if anything.
-var slip: Slip? = none
+// A reply to the last key or click, such as a slip or a hint, which is shown until the next.
+var notice: Remark? = none
+
+// The way that the last hint came from, and how many hints there have been today.
+var hinted_way: Route? = none
+var hints_today = 0
+
+// Whether a hint has been asked for today, and no way home was found.
+var is_lost = false
 
 // The day that has just been flown, while the canvas is still showing it.
 var flight: Scene? = none
@@ -31,11 +40,15 @@ pub live flock = @route.flock
 pub live scene_now = Scene(@journey, @draft)
 pub live scene = @flight else @scene_now
 
-pub live remark = if @slip is some(slip) {
-  remark_on_slip(slip)
-} else {
-  remark_on(@journey, @draft)
-}
+live is_grounded = advice.is_grounded(@journey)
+pub live is_stuck = @is_grounded or @is_lost
+
+pub live remark = @notice
+  else if @is_grounded {
+    Remark { text: "The flock is grounded. No two words can carry all nine today.", tone: :bad }
+  } else {
+    remark_on(@journey, @draft)
+  }
 
 pub live can_fly = @journey.refusal(@draft.formation) is none
 
@@ -47,9 +60,9 @@ pub fn spelling_of(side: Side) -> Spelling { spelling(@flock, @draft.formation.w
 
 fn change_draft(change: fn(edit Draft) fails Slip) {
   if @journey.is_home() { return }
-  @slip = none
+  @notice = none
   @flight = none
-  change(edit @draft) catch slip { @slip = slip }
+  change(edit @draft) catch slip { @notice = remark_on_slip(slip) }
 }
 
 pub fn type_letter(goose: Goose) {
@@ -72,11 +85,11 @@ pub fn clear() { change_draft(it => it = Draft {}) }
 // Goes on to the second word, or flies if both are done.
 pub fn proceed() {
   if @is_ready_for_next_word { return switch_side() }
-  @slip = none
+  @notice = none
   before = copy @scene_now
   var journey_after = copy @journey
   journey_after.fly(@draft.formation) catch _ { return }
-  save(@trip.recording(journey_after))
+  go_on_from(@trip.recording(journey_after))
   show_flight(before.flying_to(@scene_now))
 }
 
@@ -91,12 +104,38 @@ action show_flight(scene: Scene) {
 
 pub fn go_back_a_day() {
   last = copy (@journey.flown.last() else return)
-  save(@trip.recording(@journey.rewound_to(@journey.flown.size - 1)))
+  go_on_from(@trip.recording(@journey.rewound_to(@journey.flown.size - 1)))
   @draft.formation = last.formation
 }
 
-pub fn start_over() { save(@trip.restarted(@seed)) }
-pub fn change_weather() { save(@trip.restarted(2 + Random.below(1_000_000_000))) }
+pub fn give_hint() {
+  if @journey.is_home() { return }
+  accept_help()
+  @flight = none
+  way = advice.way_on(@journey, @hinted_way) else {
+    @is_lost = true
+    @notice = Remark { text: "The old gander can't see a way home from here.", tone: :bad }
+    return
+  }
+
+  @hints_today += 1
+  (@draft, @notice) = hint(way.known_way[@journey.flown.size].formation, @hints_today)
+  @hinted_way = way
+}
+
+pub fn find_the_wrong_turn() {
+  accept_help()
+  go_on_from(@trip.recording(advice.last_hopeful(@journey, @hinted_way)))
+  @notice = Remark { text: "The old gander can see a way home from day {@journey.flown.size + 1}." }
+}
+
+// Help that comes once the flock is home costs no feather.
+pub fn accept_help() {
+  if not @journey.is_home() { keep(Trip { ..@trip, was_helped: true }) }
+}
+
+pub fn start_over() { go_on_from(@trip.restarted(@seed)) }
+pub fn change_weather() { go_on_from(@trip.restarted(2 + Random.below(1_000_000_000))) }
 
 pub fn choose_course(course: Course) {
   if course == @course { return }
@@ -104,14 +143,20 @@ pub fn choose_course(course: Course) {
   begin_day()
 }
 
-fn save(trip: Trip) {
+fn go_on_from(trip: Trip) {
+  keep(trip)
+  begin_day()
+}
+
+fn keep(trip: Trip) {
   name = @course.name
   @logbook.change(it => it.trips[name] = trip)
-  begin_day()
 }
 
 fn begin_day() {
   @draft = Draft {}
-  @slip = none
+  @notice = none
   @flight = none
+  @hints_today = 0
+  @is_lost = false
 }

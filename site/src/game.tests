@@ -1,9 +1,10 @@
 import test_tabs { css }
-import ./player { day, energies, fly, known_way, open_game, spell, words }
+import ./player { day, energies, fly, known_way, open_game, remark, spell, words }
+import ./rules/samples { wasteful_days }
 
 with test_tabs
 
-const key = "two-words-flying-south"
+const storage_key = "two-words-flying-south"
 
 test "a journey outlasts a reload" {
   tab = open_game()
@@ -68,10 +69,14 @@ test "two tabs take turns at one journey" {
 test "a save that has been tampered with is flown only as far as the rules allow" {
   tab = open_game()
   wasp = `{"west":"WASP","east":"WIN"}`
-  tab.store(:local, key, `{"trips":{"waypoints":{"days":[` + [wasp, wasp, wasp].join(",") + "]}}}")
+  tab.store(
+    :local,
+    storage_key,
+    `{"trips":{"waypoints":{"days":[` + [wasp, wasp, wasp].join(",") + "]}}}",
+  )
   tab.reload()
   expect day(tab) == "Day 3 of 10"
-  tab.store(:local, key, "honk")
+  tab.store(:local, storage_key, "honk")
   tab.reload()
   expect day(tab) == "Day 1 of 10"
 }
@@ -81,4 +86,49 @@ test "the game goes on when nothing can be saved" {
   tab.set_storage_full(true)
   fly(tab, ["WASP WIN", "TOP TAN"])
   expect day(tab) == "Day 3 of 10"
+}
+
+test "hints give a leader, a word and then both, and begin again each day" {
+  tab = open_game()
+  var seen = List<Text>()
+  for _ in 0..4 {
+    tab.click("Hint")
+    seen.push(words(tab))
+  }
+
+  expect seen == ["A/A", "ANY/A", "ANY/ATOP", "ANY/ATOP"]
+  expect remark(tab) == "The old gander would fly ANY and ATOP."
+  tab.press("enter")
+  tab.press("?")
+  expect remark(tab) == "The old gander would let I lead today."
+  spell(tab, "n")
+  expect words(tab) == "IN/I"
+}
+
+test "hints lead home from off the known way, and cost a feather" {
+  set_time_limit(120s)
+  tab = open_game()
+  fly(tab, ["WASP WIN", "TOP TAN"])
+  for _ in 0..8 {
+    for key in ["?", "?", "?", "enter"] { tab.press(key) }
+  }
+
+  expect tab.is_visible("All nine are home") and tab.is_visible("You had help this time")
+  expect not tab.texts(css(".arrival .met strong")).has("Find your own way")
+}
+
+test "a flock that's lost or grounded is told so, and can go back to its wrong turn" {
+  set_time_limit(120s)
+  tab = open_game()
+  fly(tab, wasteful_days[..7])
+  expect not tab.is_visible("Find the wrong turn")
+  tab.click("Hint")
+  expect remark(tab) == "The old gander can't see a way home from here."
+  expect tab.is_visible("Find the wrong turn")
+
+  fly(tab, wasteful_days[7..])
+  expect remark(tab) == "The flock is grounded. No two words can carry all nine today."
+  tab.click("Find the wrong turn")
+  expect day(tab) == "Day 6 of 10" and tab.is_visible("Hint")
+  expect remark(tab) == "The old gander can see a way home from day 6."
 }

@@ -3,7 +3,7 @@ import widgets/shortcuts { Command }
 import ./game
 import ./rules/formation { Goose }
 
-pub type Key = proceed | switch_side | west | east | mirror | erase | clear | go_back
+pub type Key = proceed | switch_side | west | east | mirror | erase | clear | hint | go_back
 
 pub const commands: List<Command<Key>> = [
   Command { id: :proceed, label: "Start the next word, or fly", keys: "enter" },
@@ -13,6 +13,7 @@ pub const commands: List<Command<Key>> = [
   Command { id: :mirror, label: "Swap the two words", keys: "/" },
   Command { id: :erase, label: "Take out the last goose", keys: "backspace" },
   Command { id: :clear, label: "Clear the V", keys: "escape" },
+  Command { id: :hint, label: "Ask for a hint", keys: "?" },
   Command { id: :go_back, label: "Go back a day", keys: "mod+z" },
 ]
 
@@ -49,6 +50,7 @@ fn run(key: Key) {
     :mirror => game.mirror()
     :erase => game.erase()
     :clear => game.clear()
+    :hint => game.give_hint()
     :go_back => game.go_back_a_day()
   }
 }

@@ -33,6 +33,13 @@ pub view Builder() {
         <Icon name={icons.delete}/>
       </button>
       <button on.click={game.clear()}>"Clear"</button>
+      if game.is_stuck {
+        <button on.click={game.find_the_wrong_turn()}>"Find the wrong turn"</button>
+      } else {
+        <button data-tip="Costs a feather" on.click={game.give_hint()}>
+          <Icon name={icons.lightbulb}/>"Hint"
+        </button>
+      }
       <button
         class="primary"
         disabled={not game.can_fly and not game.is_ready_for_next_word}

@@ -1,7 +1,7 @@
 // The sentence that tells the player how the V stands, and what to do next.
 import ./draft { Draft, Slip }
 import ./flock { Flock }
-import ./formation { Goose, Side, letter }
+import ./formation { Formation, Goose, Side, letter }
 import ./journey { Journey, Refusal }
 
 pub type Tone = plain | good | bad
@@ -79,6 +79,20 @@ pub fn remark_on_slip(slip: Slip) -> Remark {
   }
 
   Remark { text, tone: :bad }
+}
+
+// The first hint gives away this formation's leader, the second a word, and the third the rest.
+pub fn hint(formation: Formation, number: Int) -> (Draft, Remark) {
+  (west, east) = (formation.word(:west), formation.word(:east))
+  leader = west[..1]
+  (shown, side, text) = match number {
+    1 => (Formation.spelling(leader, leader), Side.west, "let {leader} lead today")
+    2 => (Formation.spelling(west, leader), Side.east, "put {west} on the west arm")
+    else => (Formation.spelling(west, east), Side.east, "fly {west} and {east}")
+  }
+
+  draft = Draft { formation: shown else panic("part of a V is a V"), side }
+  (draft, Remark { text: "The old gander would {text}." })
 }
 
 // Gives text such as "A, I or Y".
