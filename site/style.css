@@ -63,3 +63,7 @@ h1 { margin: 0 auto 0 0; font-size: 1.45rem; font-style: italic; white-space: no
   .play { grid-template: "progress" auto "forecast" auto "sky" 1fr "controls" auto / minmax(0, 1fr) }
   :root { --gutter: 8px }
 }
+
+/* The word book's nine tabs share its width. */
+[role="tab"] { flex: 1; justify-content: center; min-width: 0; padding-inline: 0; font: 700 1.15rem var(--font-heading) }
+[role="tablist"] { gap: 0 }

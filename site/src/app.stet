@@ -3,6 +3,8 @@ import icons { Icon }
 import widgets/dialog
 import widgets/tooltips
 import ./dialogs/flocks { Flocks }
+import ./dialogs/log { Log }
+import ./dialogs/word_book { WordBook }
 import ./game
 import ./keys
 import ./panel/arrival { Arrival }
@@ -11,7 +13,7 @@ import ./panel/forecast { Forecast }
 import ./panel/progress { Progress }
 import ./sky/sky { Sky }
 
-type Sheet = flocks
+type Sheet = flocks | log | word_book
 
 var sheet: Sheet? = none
 
@@ -20,6 +22,8 @@ view Page() {
     <header>
       <h1>"Two Words Flying South"</h1>
       <SheetButton label="Flocks" icon={icons.bird} opens={:flocks}/>
+      <SheetButton label="Flight log" icon={icons.scroll_text} opens={:log}/>
+      <SheetButton label="Word book" icon={icons.book_open} opens={:word_book}/>
     </header>
 
     // After a click, Enter should fly the flock, and not press the same button again.
@@ -29,7 +33,12 @@ view Page() {
       <Sky/>
       if game.journey.is_home() { <Arrival/> } else { <Builder/> }
     </div>
-    if @sheet == :flocks { <Flocks on.close={@sheet = none}/> }
+    match @sheet {
+      some(:flocks) => <Flocks on.close={@sheet = none}/>
+      some(:log) => <Log on.close={@sheet = none}/>
+      some(:word_book) => <WordBook on.close={@sheet = none}/>
+      none => {}
+    }
     <dialog.ConfirmDialog/>
     <tooltips.Tooltips/>
   </main>

@@ -1,5 +1,7 @@
-import test_tabs { css }
-import ./player { day, energies, fly, goose_key, open_game, previews, remark, spell, words }
+import test_tabs { css, role }
+import ./player {
+  day, energies, fly, goose_key, known_way, open_game, previews, remark, spell, words,
+}
 
 with test_tabs
 
@@ -96,4 +98,40 @@ test "Enter twice flies one day, and going back restores its V" {
   expect energies(tab) == "10 10 10 10 10 10 10 10 10"
   tab.press("ctrl+z")
   expect day(tab) == "Day 1 of 10" and words(tab) == "WASP/WIN"
+}
+
+test "the log has each day flown, and keeps the known way secret until the flock is home" {
+  set_time_limit(120s)
+  tab = open_game()
+  tab.click("Flight log")
+  expect tab.is_visible("The flock hasn't set out yet.")
+  tab.click("Close")
+
+  fly(tab, ["ATOP ANY"])
+  tab.click("Flight log")
+  expect tab.texts(css("td")) == ["1", "Thermals", "ATOP · ANY", "94"]
+  tab.click("Close")
+
+  fly(tab, known_way[1..])
+  tab.click("Flight log")
+  expect tab.texts(css("td"))[..10] == [
+    "1", "Thermals", "ATOP · ANY", "94", "ANY · ATOP", "2", "Tailwind", "IN · IOTA", "93",
+    "IN · IOTA",
+  ]
+}
+
+test "the word book asks before it opens, and starts at today's leader" {
+  tab = open_game()
+  spell(tab, "i")
+  tab.click("Word book")
+  expect tab.count(css("dd")) == 0
+  tab.click("Open the book")
+  expect tab.texts(css("dd")) == ["IOTAS", "INTO IONS IOTA", "INS ION ITS", "IN IS IT"]
+  tab.click(role(:tab, "O"))
+  expect tab.texts(css("dd")).last() == "ON OP OW OY"
+
+  // Keys that are pressed in a dialog don't reach the flock behind it.
+  spell(tab, "n")
+  tab.press("escape")
+  expect words(tab) == "I/I" and tab.count(role(:dialog)) == 0
 }
