@@ -3,6 +3,7 @@ import icons { Icon }
 import widgets/dialog
 import widgets/tooltips
 import ./dialogs/flocks { Flocks }
+import ./dialogs/help { Help }
 import ./dialogs/log { Log }
 import ./dialogs/word_book { WordBook }
 import ./game
@@ -11,9 +12,10 @@ import ./panel/arrival { Arrival }
 import ./panel/builder { Builder }
 import ./panel/forecast { Forecast }
 import ./panel/progress { Progress }
+import ./panel/reminder { Reminder }
 import ./sky/sky { Sky }
 
-type Sheet = flocks | log | word_book
+type Sheet = flocks | log | word_book | help
 
 var sheet: Sheet? = none
 
@@ -24,19 +26,26 @@ view Page() {
       <SheetButton label="Flocks" icon={icons.bird} opens={:flocks}/>
       <SheetButton label="Flight log" icon={icons.scroll_text} opens={:log}/>
       <SheetButton label="Word book" icon={icons.book_open} opens={:word_book}/>
+      <SheetButton label="How to play" icon={icons.circle_question_mark} opens={:help}/>
     </header>
 
     // After a click, Enter should fly the flock, and not press the same button again.
     <div class="play" role="presentation" on.click={if event.click_count > 0 { keys.take_focus() }}>
       <Progress/>
-      if not game.journey.is_home() { <Forecast/> }
       <Sky/>
-      if game.journey.is_home() { <Arrival/> } else { <Builder/> }
+      if game.journey.is_home() {
+        <Arrival/>
+      } else {
+        <Reminder/>
+        <Forecast/>
+        <Builder/>
+      }
     </div>
     match @sheet {
       some(:flocks) => <Flocks on.close={@sheet = none}/>
       some(:log) => <Log on.close={@sheet = none}/>
       some(:word_book) => <WordBook on.close={@sheet = none}/>
+      some(:help) => <Help on.close={@sheet = none}/>
       none => {}
     }
     <dialog.ConfirmDialog/>

@@ -18,6 +18,7 @@ test "a day is spelled, previewed and flown" {
   expect day(tab) == "Day 2 of 10" and words(tab) == "/"
   expect tab.texts(css(".has-led .letter")) == ["W"]
   expect tab.texts(css(".progress .flown")) == ["W"]
+  expect tab.texts(css(".reminder strong")) == ["A Y P O I N T S"]
 }
 
 test "the forecast is today and three days ahead, and moves on each day" {
@@ -134,4 +135,29 @@ test "the word book asks before it opens, and starts at today's leader" {
   spell(tab, "n")
   tab.press("escape")
   expect words(tab) == "I/I" and tab.count(role(:dialog)) == 0
+}
+
+test "the help gives the real numbers" {
+  tab = open_game()
+  tab.click("How to play")
+  expect tab.has_text(
+    role(:dialog),
+    "the leader gets −6, a straggler −1, and the places down an arm 0, +1, +2, +3, +3,",
+  )
+  expect tab.has_text(role(:dialog), "lead −6, straggle −1, east arm −2")
+  expect tab.has_text(role(:dialog), "lead −5, straggle 0, both arms +1")
+}
+
+test "the whole game fits a phone's screen" {
+  tab = open_game()
+  tab.resize(360, 700)
+  spell(tab, "points paw")
+  expect not tab.overflows_horizontally(css("html"))
+  fly_button = tab.bounding_box("Fly")
+  expect fly_button.y + fly_button.height <= 700.0
+}
+
+test "random use never breaks the page" {
+  set_time_limit(120s)
+  open_game().run_random_steps(60)
 }

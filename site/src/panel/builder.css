@@ -73,6 +73,15 @@
 .actions button { height: 46px; min-width: 46px }
 .actions .primary { flex: 1; font-size: 1.05rem }
 
+/* A tall window has room for bigger keys, set out as the stragglers are. */
+@media (min-width: 861px) and (min-height: 720px) {
+  .roster { flex: 1; grid-template-columns: repeat(3, 1fr); gap: 8px; max-height: 260px }
+  .goose { flex-direction: row; padding: 0 }
+  .letter { display: grid; flex: 0 0 46px; place-items: center; height: 100%; border-right: 1px solid var(--edge); font-size: 1.7rem }
+  .now { margin-left: auto; font-size: 1.15rem }
+  .after { margin: 0 auto 0 2px; font-size: 0.85rem }
+}
+
 @media (max-width: 640px), (max-height: 620px) {
   .builder { gap: 6px }
   .words { grid-template-columns: minmax(0, 1fr) auto minmax(0, 1fr); gap: 4px }

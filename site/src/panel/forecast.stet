@@ -16,7 +16,7 @@ table icon_of(weather: Weather) -> icons.Drawing {
 }
 
 // What sets this weather apart from calm air.
-pub fn effect_of(weather: Weather) -> Text {
+fn effect_of(weather: Weather) -> Text {
   if weather.windward() is some(side) { return "{side.name} arm {signed(weather.shift(side))}" }
   if weather.west != 0 { return "both arms {signed(weather.west)}" }
   "straggle {signed(weather.straggling)}"

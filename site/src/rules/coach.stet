@@ -41,6 +41,12 @@ fn ask_for_leader(journey: Journey) -> Remark {
     }
   }
 
+  if journey.flown.is_empty() {
+    return Remark {
+      text: "Spell two words that begin with the same goose. Click one to lead, or type its letter.",
+    }
+  }
+
   Remark { text: "Choose a goose to lead. Click one, or type its letter." }
 }
 

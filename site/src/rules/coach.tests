@@ -17,7 +17,8 @@ fn said(days: Size, letters: Str) -> Text {
 }
 
 test "the coach follows the spelling of two words" {
-  expect said(0, "") == "Choose a goose to lead. Click one, or type its letter."
+  expect said(0, "").starts_with("Spell two words that begin with the same goose.")
+  expect said(1, "") == "Choose a goose to lead. Click one, or type its letter."
   expect said(0, "W") == "Spell a word from W along the west arm."
   expect said(0, "WA") == "WA isn't a word yet."
   expect said(0, "WT") == "No word that these geese know begins WT."

@@ -1,0 +1,59 @@
+// How to play.
+import widgets/shortcuts
+import ../keys
+import ../panel/forecast { WeatherIcon }
+import ../rules/formation { arm_length }
+import ../rules/route { starting_energy }
+import ../rules/weather { Weather }
+import ../sky/scene { signed }
+import ./frame { Frame }
+
+pub view Help(on.close) {
+  <Frame title="How to play" on.close={on.close()}>
+    <p>
+      "Each day, make a V from " <strong>"two words that begin with the same goose"</strong>
+      ", such as WASP and WIN. Only the leader is in both. The geese that are left over straggle."
+    </p>
+    <p>
+      "Every goose sets out with {starting_energy} energy, and " <strong>"none may reach 0"</strong>
+      ". Each place shows what it will add or take today. In calm air the leader gets "
+      "{signed(Weather.calm.lead)}, a straggler {signed(Weather.calm.straggling)}, and the places down an arm "
+      "{calm_arm()}, so long words are restful."
+    </p>
+    <p>
+      <strong>"Every goose must lead once"</strong>
+      " before the flock is home, and turns gold when it has. Save the kind weather for the awkward letters."
+    </p>
+    <ul>
+      for weather in Weather.all {
+        <li>
+          <WeatherIcon weather={weather}/>
+          <span><strong>{weather.title}</strong>" {describe(weather)}"</span>
+        </li>
+      }
+    </ul>
+    <p>
+      "An old gander has flown every route, in this very weather, so there's always a way home from the first day. "
+      "Going back a day is free. You earn a feather for getting home, one for needing no hints, and one for landing "
+      "with as much energy as he did."
+    </p>
+    <details class="wide-only">
+      <summary>"Keys"</summary>
+      <p>"Type a goose's letter to put it in the next place."</p>
+      <shortcuts.Sheet commands={keys.commands}/>
+    </details>
+  </Frame>
+}
+
+fn calm_arm() -> Text {
+  List.filled_by(arm_length, rank => signed(Weather.calm.change(:arm(:west, rank)))).join(", ")
+}
+
+fn describe(weather: Weather) -> Text {
+  arms = match weather.windward() {
+    some(side) => ", {side.name} arm {signed(weather.shift(side))}"
+    none => if weather.west == 0 { "" } else { ", both arms {signed(weather.west)}" }
+  }
+
+  "lead {signed(weather.lead)}, straggle {signed(weather.straggling)}{arms}"
+}
