@@ -1,6 +1,6 @@
 import test_tabs { css, role }
 import ./player {
-  day, energies, fly, goose_key, known_way, open_game, previews, remark, spell, words,
+  day, energies, fly, goose_key, known_way, open_after, open_game, previews, remark, spell, words,
 }
 
 with test_tabs
@@ -102,7 +102,6 @@ test "Enter twice flies one day, and going back restores its V" {
 }
 
 test "the log has each day flown, and keeps the known way secret until the flock is home" {
-  set_time_limit(120s)
   tab = open_game()
   tab.click("Flight log")
   expect tab.is_visible("The flock hasn't set out yet.")
@@ -111,9 +110,10 @@ test "the log has each day flown, and keeps the known way secret until the flock
   fly(tab, ["ATOP ANY"])
   tab.click("Flight log")
   expect tab.texts(css("td")) == ["1", "Thermals", "ATOP · ANY", "94"]
-  tab.click("Close")
+}
 
-  fly(tab, known_way[1..])
+test "at home, the log has the known way beside the player's" {
+  tab = open_after(["ATOP ANY"] + known_way[1..])
   tab.click("Flight log")
   expect tab.texts(css("td"))[..10] == [
     "1", "Thermals", "ATOP · ANY", "94", "ANY · ATOP", "2", "Tailwind", "IN · IOTA", "93",

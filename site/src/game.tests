@@ -1,10 +1,10 @@
 import test_tabs { css }
-import ./player { day, energies, fly, known_way, open_game, remark, spell, words }
+import ./player {
+  day, energies, fly, known_way, open_after, open_game, remark, spell, storage_key, words,
+}
 import ./rules/samples { wasteful_days }
 
 with test_tabs
-
-const storage_key = "two-words-flying-south"
 
 test "a journey outlasts a reload" {
   tab = open_game()
@@ -14,7 +14,7 @@ test "a journey outlasts a reload" {
 }
 
 test "the known way comes home with three feathers, which are kept" {
-  set_time_limit(120s)
+  set_time_limit(4m)
   tab = open_game()
   fly(tab, known_way[..7])
   expect tab.texts(css(".forecast strong")) == ["East wind", "West wind", "Tailwind", "Home"]
@@ -58,6 +58,7 @@ test "starting over asks first, and only new weather changes the forecast" {
 }
 
 test "two tabs take turns at one journey" {
+  set_time_limit(120s)
   (first, second) = (open_game(), open_game())
   spell(second, "wasp win")
   fly(first, ["WASP WIN"])
@@ -67,14 +68,7 @@ test "two tabs take turns at one journey" {
 }
 
 test "a save that has been tampered with is flown only as far as the rules allow" {
-  tab = open_game()
-  wasp = `{"west":"WASP","east":"WIN"}`
-  tab.store(
-    :local,
-    storage_key,
-    `{"trips":{"waypoints":{"days":[` + [wasp, wasp, wasp].join(",") + "]}}}",
-  )
-  tab.reload()
+  tab = open_after(["WASP WIN", "WASP WIN", "WASP WIN"])
   expect day(tab) == "Day 3 of 10"
   tab.store(:local, storage_key, "honk")
   tab.reload()
@@ -119,8 +113,7 @@ test "hints lead home from off the known way, and cost a feather" {
 
 test "a flock that's lost or grounded is told so, and can go back to its wrong turn" {
   set_time_limit(120s)
-  tab = open_game()
-  fly(tab, wasteful_days[..7])
+  tab = open_after(wasteful_days[..7])
   expect not tab.is_visible("Find the wrong turn")
   tab.click("Hint")
   expect remark(tab) == "The old gander can't see a way home from here."

@@ -1,13 +1,35 @@
 // What a player does and sees, for the page tests.
+import json
 import test_tabs { BrowserTab, css, open_blank_tab }
 
 // The first route of WAYPOINTS has this weather: thermals, tailwind, calm, west wind, west wind,
 // east wind, headwind, east wind, west wind and tailwind.
-pub fn open_game(is_touch: Bool = false) -> BrowserTab {
+pub fn open_game(is_touch: Bool = false, is_animated: Bool = false) -> BrowserTab {
   tab = open_blank_tab()
   if is_touch { tab.add_touch_screen() }
+
+  // Painting every frame would take most of a test's time.
+  tab.set_reduced_motion(not is_animated)
   tab.visit("/")
   tab.set_frame_rate(10)
+  tab
+}
+
+pub const storage_key = "two-words-flying-south"
+
+// Opens the page as if these days had been flown on an earlier visit, which is quicker than typing.
+pub fn open_after(days: [Str]) -> BrowserTab {
+  tab = open_game()
+  saved_days = days.map(day => {
+    (west, east) = day.cut(' ')
+    json.fill(`{"west": ?, "east": ?}`, west, east else "")
+  })
+
+  tab.store(
+    :local,
+    storage_key,
+    `{"trips": {"waypoints": {"days": [` + saved_days.join(",") + "]}}}",
+  )
   tab
 }
 

@@ -5,6 +5,7 @@ import ./layout { Layout, Point }
 import ./motion { Frame, Motion }
 import ./picture { draw_picture }
 import ./pointer { Grip, goose_at }
+import ./scene { Scene }
 
 var motion = Motion {}
 var grip: Grip? = none
@@ -13,6 +14,7 @@ var is_over_goose = false
 fn animate(canvas: HTMLCanvasElement) {
   pen = canvas.get_context("2d") else return
   var last_frame = await Window.next_frame()
+  var last_still: (Int, Layout, Scene, Grip?)? = none
   loop {
     now = await Window.next_frame()
 
@@ -21,6 +23,16 @@ fn animate(canvas: HTMLCanvasElement) {
     last_frame = now
     layout = fit(canvas, pen)
     is_still = Window.matches_media("(prefers-reduced-motion: reduce)")
+
+    // A still picture needs painting only when what it shows has changed.
+    still = if is_still {
+      some((Int(canvas.width), layout, copy game.scene, copy @grip))
+    } else {
+      none
+    }
+
+    if is_still and still == last_still { continue }
+    last_still = still
     @motion.advance(layout, game.scene, @grip, Frame { elapsed, is_still })
     draw_picture(pen, layout, game.scene, @motion)
   }

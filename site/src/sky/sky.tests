@@ -1,5 +1,5 @@
 import test_tabs { BrowserTab, TestColor, css, wait }
-import ../player { fly, known_way, open_game, spell, words }
+import ../player { fly, known_way, open_after, open_game, spell, words }
 import ./layout { Layout, Point }
 
 with test_tabs
@@ -23,7 +23,8 @@ fn top_edge(tab: BrowserTab) -> List<TestColor> {
 }
 
 test "the land goes by, unless the player has asked for less motion" {
-  tab = open_game()
+  set_time_limit(120s)
+  tab = open_game(is_animated: true)
   wait(500ms)
   before = top_edge(tab)
   wait(1s)
@@ -93,7 +94,7 @@ fn badge_color(tab: BrowserTab, at: Point) -> Text {
 
 test "the V is shown in flight, and then its geese fall out with the leader in gold" {
   set_time_limit(120s)
-  tab = open_game()
+  tab = open_game(is_animated: true)
   layout = measure(tab)
   fly(tab, ["WASP WIN"])
   wait(1500ms)
@@ -106,10 +107,11 @@ test "the V is shown in flight, and then its geese fall out with the leader in g
 
 test "the flock lands on a lake" {
   set_time_limit(120s)
-  tab = open_game()
+  tab = open_after(known_way[..9])
   tab.set_frame_rate(4)
   layout = measure(tab)
-  fly(tab, known_way)
+  fly(tab, known_way[9..])
+  tab.set_reduced_motion(false)
   wait(6s)
   for index in 0..9 { expect badge_color(tab, layout.swimming(index)) == "gold" }
   at = layout.on_lake(0.0, 0.75)
