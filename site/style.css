@@ -9,6 +9,7 @@
   --paper: light-dark(#f7f1e4, #161d21);
   --tile: light-dark(#fffdf7, #222c32);
   --edge: light-dark(#d9cfba, #3a474f);
+  --secondary: light-dark(#ebe2cd, #2c383f);
   --ink: #1d2b33;
   --gold: #ffd166;
   --gain: light-dark(#1a6e45, #6fdca3);
@@ -16,6 +17,7 @@
 }
 
 body { background: var(--paper) }
+button { touch-action: manipulation }
 
 /* The frame. The sky takes all the room that the controls leave. */
 
@@ -38,6 +40,7 @@ body { background: var(--paper) }
   border-bottom: 1px solid var(--edge);
 }
 
+h2 { font-family: var(--font-heading) }
 h1 { margin: 0 auto 0 0; font-size: 1.45rem; font-style: italic; white-space: nowrap }
 
 .play {
@@ -49,7 +52,7 @@ h1 { margin: 0 auto 0 0; font-size: 1.45rem; font-style: italic; white-space: no
 }
 
 /* The canvas is taken out of the flow, or its own pixels would prop its box open. */
-.sky { grid-area: sky; position: relative; min-height: 300px }
+.sky { grid-area: sky; position: relative; min-height: 260px }
 .sky canvas { position: absolute; inset: 0; width: 100%; height: 100%; touch-action: none }
 .sky.over-goose { cursor: pointer }
 
@@ -67,3 +70,9 @@ h1 { margin: 0 auto 0 0; font-size: 1.45rem; font-style: italic; white-space: no
 /* The word book's nine tabs share its width. */
 [role="tab"] { flex: 1; justify-content: center; min-width: 0; padding-inline: 0; font: 700 1.15rem var(--font-heading) }
 [role="tablist"] { gap: 0 }
+
+/* The flight log's five columns have to fit a phone. */
+@media (max-width: 640px) {
+  dialog table { font-size: 0.7rem }
+  dialog table tr > :is(th, td) { padding-inline: 3px !important; white-space: normal }
+}

@@ -1,5 +1,5 @@
-p { margin: 0 }
-ul { display: grid; grid-template-columns: repeat(auto-fit, minmax(15rem, 1fr)); gap: 6px; margin: 0; padding: 0 }
+p { margin: 0 0 12px }
+ul { display: grid; grid-template-columns: repeat(auto-fit, minmax(15rem, 1fr)); gap: 6px; margin: 0 0 12px; padding: 0 }
 
 li {
   display: flex;

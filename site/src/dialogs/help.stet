@@ -21,7 +21,7 @@ pub view Help(on.close) {
       "{calm_arm()}, so long words are restful."
     </p>
     <p>
-      <strong>"Every goose must lead once"</strong>
+      <strong>"Every goose must lead at least once"</strong>
       " before the flock is home, and turns gold when it has. Save the kind weather for the awkward letters."
     </p>
     <ul>

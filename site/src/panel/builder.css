@@ -21,7 +21,7 @@
   text-align: start;
 }
 
-.word[aria-pressed="true"] { border-color: var(--primary) }
+.word[aria-pressed="true"] { border-color: var(--primary-text) }
 .side { flex: 0 0 5.2rem; font-size: 0.68rem; letter-spacing: 0.06em; line-height: 1.3; text-transform: uppercase }
 .side em { display: block; color: var(--loss); font-style: normal; font-weight: 700 }
 .letters { flex: 1; font: 700 1.6rem var(--font-heading); letter-spacing: 0.12em; white-space: nowrap }
@@ -34,7 +34,7 @@
   display: inline-block;
   width: 2px;
   height: 0.9em;
-  background: var(--primary);
+  background: var(--primary-text);
   vertical-align: -0.1em;
 }
 
@@ -58,7 +58,9 @@
 
 .letter { width: 100%; padding: 5px 0; font: 700 1.3rem var(--font-heading); text-align: center }
 .has-led .letter { background: var(--gold); color: var(--ink) }
-.goose[aria-pressed="true"] { border-color: var(--primary); box-shadow: 0 0 0 1px var(--primary); translate: 0 2px }
+.goose[aria-pressed="true"] { border-color: var(--primary); box-shadow: none; translate: 0 2px }
+.goose[aria-pressed="true"] .letter { background: var(--primary); color: white }
+.goose.has-led[aria-pressed="true"] .letter { color: var(--gold) }
 .goose.worn-out { border-color: var(--loss); background: color-mix(in srgb, var(--loss) 16%, var(--tile)) }
 .now { font-size: 0.85rem; font-weight: 700 }
 .after { font-size: 0.7rem }
@@ -75,7 +77,7 @@
 
 /* A tall window has room for bigger keys, set out as the stragglers are. */
 @media (min-width: 861px) and (min-height: 720px) {
-  .roster { flex: 1; grid-template-columns: repeat(3, 1fr); gap: 8px; max-height: 260px }
+  .roster { flex: 1; grid-template-columns: repeat(3, 1fr); gap: 8px; max-height: 300px }
   .goose { flex-direction: row; padding: 0 }
   .letter { display: grid; flex: 0 0 46px; place-items: center; height: 100%; border-right: 1px solid var(--edge); font-size: 1.7rem }
   .now { margin-left: auto; font-size: 1.15rem }

@@ -32,7 +32,7 @@ fn draw_captions(pen: Pen, layout: Layout) {
   size = max(unit * 0.125, 9.0)
   for side in Side.all {
     at = layout.in_arm(side, arm_length - 1)
-    write(pen, "{side.name.upper_ascii()} ARM", at.x + unit * 0.38 + size * 3.2, at.y, size, ink)
+    write(pen, side.name.upper_ascii(), at.x + unit * 0.58 + size * 1.7, at.y, size, ink)
   }
 
   write(pen, "← SOUTH", lead.x - unit * 0.2, lead.y - unit * 0.95, size, ink)
@@ -103,5 +103,8 @@ pub fn draw_tag(pen: Pen, at: Point, unit: F64, member: Member, shows_change: Bo
   pen.round_rect(at.x, y - height / 2.0, half, height, [0.0, height / 2.0, height / 2.0, 0.0])
   pen.fill()
   write(pen, "{member.energy}", at.x - half * 0.46, y, size, cream)
-  write(pen, signed(member.change), at.x + half * 0.46, y, size, cream)
+
+  // A bare 0 beside a 10 would read as 100.
+  change = if member.change == 0 { "±0" } else { signed(member.change) }
+  write(pen, change, at.x + half * 0.46, y, size, cream)
 }

@@ -87,7 +87,7 @@ const crops: List<Text> = ["#d8c77e", "#a9bd74", "#c9b278", "#94b372", "#dfd296"
 fn draw_field(pen: Pen, cell: Cell, country: Country) {
   growth = cell.growth(4, country.fields)
   if growth == 0.0 { return }
-  pen.global_alpha = growth * 0.85
+  pen.global_alpha = growth * 0.65
   strips = 1 + (cell.noise(5) * 3.0).to_int_clamped(0, 2)
   (length, breadth) = (cell.size - 4.0, cell.size / F64(strips))
   for strip in 0..strips {
