@@ -65,17 +65,15 @@ fn change_draft(change: fn(edit Draft) fails Slip) {
   change(edit @draft) catch slip { @notice = remark_on_slip(slip) }
 }
 
-pub fn type_letter(goose: Goose) {
+// A drag can outlast its flock, if another tab chooses a new one, so every goose is checked.
+fn change_place_of(goose: Goose, change: fn(edit Draft) fails Slip) {
   is_in_flock = @flock.geese.has(goose)
-  change_draft(it => if is_in_flock {
-    it.type_letter(goose)
-  } else {
-    fail Slip.not_in_flock(goose)
-  })
+  change_draft(it => if is_in_flock { change(edit it) } else { fail Slip.not_in_flock(goose) })
 }
 
-pub fn pick(goose: Goose) { change_draft(it => it.pick(goose)) }
-pub fn move(goose: Goose, place: Place) { change_draft(it => it.move(goose, place)) }
+pub fn type_letter(goose: Goose) { change_place_of(goose, it => it.type_letter(goose)) }
+pub fn pick(goose: Goose) { change_place_of(goose, it => it.pick(goose)) }
+pub fn move(goose: Goose, place: Place) { change_place_of(goose, it => it.move(goose, place)) }
 pub fn choose_side(side: Side) { change_draft(it => it.side = side) }
 pub fn switch_side() { change_draft(it => it.switch_side()) }
 pub fn mirror() { change_draft(it => it.mirror()) }

@@ -1,4 +1,4 @@
-import test_tabs { css }
+import test_tabs { css, wait }
 import ./player {
   day, energies, fly, known_way, open_after, open_game, remark, spell, storage_key, words,
 }
@@ -22,6 +22,8 @@ test "the known way comes home with three feathers, which are kept" {
   expect tab.is_visible("All nine are home") and tab.count(css(".arrival .met")) == 3
   expect tab.is_visible("Your flock has 70 energy, and his had 70")
 
+  expect tab.is_disabled("New weather") and tab.is_disabled("On to SNOWFLAKE")
+  wait(2s)
   tab.click("On to SNOWFLAKE")
   expect day(tab) == "Day 1 of 11" and tab.texts(css(".goose .letter")).join("") == "SNOWFLAKE"
   tab.click("Flocks")

@@ -118,3 +118,16 @@ test "the flock lands on a lake" {
   color = tab.color_at(css("canvas"), at.x, at.y)
   expect color.b > color.g > color.r
 }
+
+test "a goose that's dropped after another tab has changed flocks gets no place" {
+  set_time_limit(120s)
+  (tab, other) = (open_game(), open_game())
+  (p, lead) = (measure(tab).straggling(3), measure(tab).lead())
+  tab.point_at(css("canvas"), p.x, p.y)
+  tab.pointer_down()
+  tab.point_at(css("canvas"), lead.x, lead.y)
+  other.click("Flocks")
+  other.click(css("#course-snowflake"))
+  tab.pointer_up()
+  expect words(tab) == "/"
+}
