@@ -3,7 +3,7 @@ import browser
 import math { pi, tau }
 import ../rules/formation { Side, arm_length, letter }
 import ../rules/route { starting_energy }
-import ./layout { Layout, Point, places_in_the_v }
+import ./layout { Layout, Point }
 import ./paint { Pen, cream, even_color, fill_circle, gain_color, gold, ink, loss_color, write }
 import ./scene { Member, Scene, signed }
 
@@ -21,9 +21,8 @@ pub fn draw_places(pen: Pen, layout: Layout, scene: Scene) {
 
   draw_captions(pen, layout)
   next = scene.draft.formation.next_place(scene.draft.side)
-  for place in places_in_the_v() {
-    if scene.members.any(member => member.place == place) { continue }
-    draw_place(pen, layout.spot(place, 0), layout.unit(), weather.change(place), place == next)
+  for (place, change) in scene.open_places() {
+    draw_place(pen, layout.spot(place, 0), layout.unit(), change, place == next)
   }
 }
 

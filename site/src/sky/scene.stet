@@ -3,6 +3,7 @@ import ../rules/draft { Draft }
 import ../rules/formation { Goose, Place }
 import ../rules/journey { Journey }
 import ../rules/weather { Weather }
+import ./layout { places_in_the_v }
 
 pub data Member { goose: Goose, place: Place, energy: Int, change: Int, has_led: Bool }
 
@@ -31,6 +32,13 @@ pub fn Scene.new(journey: Journey, draft: Draft) -> Scene {
 // The day that has just been flown, shown on its way to `after`.
 pub fn Scene.flying_to(take self, after: Scene) -> Scene {
   Scene { ..self, progress: after.progress, is_flying: true }
+}
+
+// The places in the V that no goose has, each with the change that it would give today.
+pub fn Scene.open_places(self) -> List<(Place, Int)> {
+  weather = @weather else return []
+  open = places_in_the_v().filter(place => not @members.any(member => member.place == place))
+  open.map(place => (place, weather.change(place)))
 }
 
 pub fn Scene.is_home(self) -> Bool { @weather is none }

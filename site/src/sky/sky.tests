@@ -82,14 +82,41 @@ test "an interrupted drag changes nothing, and a second finger is ignored" {
   expect words(tab) == "W/W"
 }
 
-// The color of a badge, just inside its ring, where the letter doesn't reach.
-fn badge_color(tab: BrowserTab, at: Point) -> Text {
-  color = tab.color_at(css("canvas"), at.x, at.y - measure(tab).unit() * 0.16)
+// Names the color that's this far from a point, in units of one goose.
+fn color_near(tab: BrowserTab, at: Point, across: F64, down: F64) -> Text {
+  unit = measure(tab).unit()
+  color = tab.color_at(css("canvas"), at.x + across * unit, at.y + down * unit)
   match (color.r, color.g, color.b) {
     (255, 250, 240) => "cream"
     (255, 209, 102) => "gold"
-    else => "no badge"
+    (29, 43, 51) => "ink"
+    (255, 169, 64) => "amber"
+    (31, 122, 77) => "gain"
+    (194, 55, 42) => "loss"
+    (93, 107, 115) => "even"
+    else => "scenery"
   }
+}
+
+// This is just inside the ring, where the letter doesn't reach.
+fn badge_color(tab: BrowserTab, at: Point) -> Text { color_near(tab, at, 0.0, -0.16) }
+
+test "each tag shows its goose's gain or loss, and each ring its energy" {
+  tab = open_after(["WASP WIN", "TOP TAN", "YAP YIN"])
+  layout = measure(tab)
+  spell(tab, "paw pint")
+  wait(300ms)
+
+  // The west wind takes 2 from A and 1 from W, and in the lee I is even and N gains 1.
+  spots = [
+    layout.in_arm(:west, 0), layout.in_arm(:west, 1), layout.in_arm(:east, 0),
+    layout.in_arm(:east, 1),
+  ]
+  expect spots.map(at => color_near(tab, at, 0.04, 0.27)) == ["loss", "loss", "even", "gain"]
+
+  // W has 4, so its ring runs clockwise past three o'clock, and stops short of six.
+  expect color_near(tab, spots[1], 0.217, 0.0) == "amber"
+  expect color_near(tab, spots[1], 0.0, 0.217) == "ink"
 }
 
 test "the V is shown in flight, and then its geese fall out with the leader in gold" {
@@ -99,7 +126,7 @@ test "the V is shown in flight, and then its geese fall out with the leader in g
   fly(tab, ["WASP WIN"])
   wait(1500ms)
   spots = [layout.lead(), layout.in_arm(:west, 2), layout.in_arm(:east, 1), layout.in_arm(:east, 2)]
-  expect spots.map(at => badge_color(tab, at)) == ["cream", "cream", "cream", "no badge"]
+  expect spots.map(at => badge_color(tab, at)) == ["cream", "cream", "cream", "scenery"]
   wait(2s)
   expect badge_color(tab, layout.straggling(0)) == "gold"
   expect badge_color(tab, layout.straggling(1)) == "cream"
