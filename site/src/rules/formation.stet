@@ -55,8 +55,17 @@ pub fn Formation.arm(self, side: Side) -> [Goose] {
 
 // An arm spells nothing until there's a leader.
 pub fn Formation.word(self, side: Side) -> Text {
-  var word = letter(@leader else return "")
-  for goose in @arm(side) { word.push(goose) }
+  claim result.bytes == if @leader is some(leader) { [leader] + @arm(side) } else { [] }
+
+  leader = @leader else return ""
+  var word = ""
+  word.push(leader)
+  for rank, goose in @arm(side) {
+    invariant word.bytes == [leader] + @arm(side)[..rank]
+
+    word.push(goose)
+  }
+
   word
 }
 

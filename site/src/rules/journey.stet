@@ -101,6 +101,17 @@ pub proof fn no_goose_is_let_down(journey: Journey, goose: Goose) {
   claim if journey.is_home() { journey.has_led(goose) }
 }
 
+// Each day that's been flown was two of the flock's words, spelled by its own geese.
+pub proof fn only_words_are_flown(journey: Journey, day: Size, side: Side) {
+  require day < journey.flown.size
+
+  spec flock = journey.route.flock
+  spec formation = journey.flown[day].formation
+  claim flock.words.has(formation.word(side))
+  claim formation.leader is some(leader) and flock.geese.has(leader)
+  claim every goose in formation.arm(side) { flock.geese.has(goose) }
+}
+
 // A player who has kept to the known way is never refused its next formation, so it leads home.
 pub proof fn the_known_way_is_never_refused(journey: Journey) {
   require not journey.is_home() and journey.flown == journey.route.known_way[..journey.flown.size]

@@ -40,6 +40,9 @@ pub type Route { pub readonly flock: Flock, pub readonly known_way: List<Leg> }
 
 // This is the only way to make a route, so whatever proposes the legs needn't be trusted.
 pub fn Route.checked(take flock: Flock, take legs: List<Leg>) -> Route? {
+  claim (result is not none)
+    == (legs.size > 0
+      and every day in 0..legs.size { ends_well(flock, legs[..day + 1], legs.size) })
   claim if result is some(route) { route.flock == flock and route.known_way == legs }
 
   if legs.is_empty() { return none }
