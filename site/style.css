@@ -6,10 +6,10 @@
   --radius: 10px;
   --gutter: 16px;
   --font-heading: "Iowan Old Style", "Palatino Linotype", Palatino, Georgia, serif;
-  --paper: light-dark(#f7f1e4, #161d21);
-  --tile: light-dark(#fffdf7, #222c32);
+  --paper: light-dark(#faf6ec, #161d21);
+  --tile: light-dark(#fffefb, #222c32);
   --edge: light-dark(#d9cfba, #3a474f);
-  --secondary: light-dark(#ebe2cd, #2c383f);
+  --secondary: light-dark(#f1e9d6, #242f35);
   --ink: #1d2b33;
   --gold: #ffd166;
   --gain: light-dark(#1a6e45, #6fdca3);

@@ -29,9 +29,13 @@ pub view Arrival() {
 
     // These wait for the landing, so that a second click on Fly can't sweep the result away.
     <div class="actions">
-      <button disabled={game.scene.is_flying} on.click={game.change_weather()}>"New weather"</button>
+      <button disabled={game.scene.is_flying} on.click={game.change_weather()}>
+        "New weather"
+      </button>
       if Course.all.get(Int(game.course) + 1) is some(next) {
-        <button class="primary" disabled={game.scene.is_flying} on.click={game.choose_course(next)}>"On to {next.letters}"</button>
+        <button class="primary" disabled={game.scene.is_flying} on.click={game.choose_course(next)}>
+          "On to {next.letters}"
+        </button>
       }
     </div>
   </section>
