@@ -127,3 +127,11 @@ test "a flock that's lost or grounded is told so, and can go back to its wrong t
   expect day(tab) == "Day 6 of 10" and tab.is_visible("Hint")
   expect remark(tab) == "The old gander can see a way home from day 6."
 }
+
+// In the last day's tailwind, SO and SAT come to −3, where the known way's words come to +5.
+test "a flock that lands more tired than the old gander's misses that feather" {
+  tab = open_after(known_way[..9] + ["SO SAT"])
+  expect tab.is_visible("Your flock has 62 energy, and his had 70")
+  expect tab.texts(css(".arrival .met strong"))
+    == ["Every goose took its turn", "Find your own way"]
+}
