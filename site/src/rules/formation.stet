@@ -28,6 +28,8 @@ pub type Formation {
   claim @west.size <= arm_length and @east.size <= arm_length
 
 pub fn Side.other(self) -> Side {
+  claim result != self
+
   if self == :west { :east } else { :west }
 }
 
@@ -76,6 +78,11 @@ pub fn Formation.place_of(self, goose: Goose) -> Place {
     :straggling => @leader != goose and not @west.has(goose) and not @east.has(goose)
   }
 
+  claim if @leader == goose { result == :lead }
+  claim every side: Side {
+    every rank, other in @arm(side) { other != goose or result == :arm(side, rank) }
+  }
+
   if @leader == goose { return :lead }
   if @west.find(goose) is some(rank) { return :arm(:west, rank) }
   if @east.find(goose) is some(rank) { return :arm(:east, rank) }
@@ -84,18 +91,54 @@ pub fn Formation.place_of(self, goose: Goose) -> Place {
 
 // Where the next letter of this side's word goes.
 pub fn Formation.next_place(self, side: Side) -> Place {
+  claim match result {
+    :lead => @leader is none
+    :arm(its_side, rank) => its_side == side and rank + 1 == @word(side).size
+    :straggling => false
+  }
+
   if @leader is none { :lead } else { :arm(side, @arm(side).size) }
+}
+
+pub spec fn Formation.arm_without(self, side: Side, goose: Goose) -> [Goose] {
+  @arm(side).filter(other => other != goose)
+}
+
+// Only an arm can be full, and a goose that's in it already can always change places.
+pub spec fn Formation.has_room(self, goose: Goose, place: Place) -> Bool {
+  :arm(side, _) = place else return true
+  @arm_without(side, goose).size < arm_length
+}
+
+// The goose is where it was asked to be, or at the end of an arm that doesn't reach that far. The
+// others keep their arms and their order, and another leader stays unless it has been replaced.
+pub spec fn is_moved(before: Formation, after: Formation, goose: Goose, place: Place) -> Bool {
+  is_there = match place {
+    :arm(side, rank) => after.place_of(goose) is :arm(its_side, its_rank)
+      and its_side == side
+      and its_rank == min(rank, before.arm_without(side, goose).size)
+    else => after.place_of(goose) == place
+  }
+
+  is_there
+    and (every side: Side {
+      after.arm_without(side, goose) == before.arm_without(side, goose)
+    })
+    and (place == :lead
+      or after.leader == if before.leader == goose { none } else { before.leader })
 }
 
 // Moves a goose from wherever it is. An arm closes up behind a goose that leaves it, and makes room
 // for one that joins it, and a leader that's replaced straggles. Returns false if the arm is full.
 pub fn Formation.put(edit self, goose: Goose, place: Place) -> Bool {
-  claim if not result { identical(self, old self) }
+  claim result == (old self).has_room(goose, place)
+  claim if result { is_moved(old self, self, goose, place) } else { identical(self, old self) }
 
   var leader = @leader
   if leader == goose { leader = none }
   var west = @west.filter(other => other != goose)
   var east = @east.filter(other => other != goose)
+  spec (west_rest, east_rest) = (west, east)
   match place {
     :lead => leader = goose
     :arm(:west, rank) => west.insert(min(rank, west.size), goose)
@@ -103,6 +146,8 @@ pub fn Formation.put(edit self, goose: Goose, place: Place) -> Bool {
     :straggling => {}
   }
 
+  prove west.filter(other => other != goose) == west_rest
+  prove east.filter(other => other != goose) == east_rest
   if west.size > arm_length or east.size > arm_length { return false }
   self = Formation { leader, west, east }
   true
@@ -110,5 +155,13 @@ pub fn Formation.put(edit self, goose: Goose, place: Place) -> Bool {
 
 // The same two words, each in the other's arm.
 pub fn Formation.mirrored(take self) -> Formation {
+  claim every side: Side { result.word(side) == (old self).word(side.other()) }
+  claim every goose: Goose {
+    result.place_of(goose) == match (old self).place_of(goose) {
+      :arm(side, rank) => :arm(side.other(), rank)
+      place => place
+    }
+  }
+
   Formation { leader: @leader, west: @east, east: @west }
 }

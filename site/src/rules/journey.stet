@@ -117,3 +117,28 @@ pub proof fn the_known_way_is_never_refused(journey: Journey) {
   require not journey.is_home() and journey.flown == journey.route.known_way[..journey.flown.size]
   claim journey.refusal(journey.route.known_way[journey.flown.size].formation) is none
 }
+
+// The number that a goose is shown is that of its letter's position in the two words: the leader's
+// for the first letter, an arm's for each one after it, and a straggler's if it's in neither.
+pub proof fn each_letter_gets_its_places_change(
+  journey: Journey,
+  formation: Formation,
+  goose: Goose,
+) {
+  require not journey.is_home() and formation.leader is not none
+
+  spec weather = journey.route.weather(journey.flown.size)
+  spec change = journey.preview(formation, goose)
+  claim every side: Side {
+    every at, byte in formation.word(side).bytes {
+      if byte == goose {
+        change == weather.change(if at == 0 { :lead } else { :arm(side, at - 1) })
+      }
+    }
+  }
+
+  claim if not formation.word(:west).bytes.has(goose)
+      and not formation.word(:east).bytes.has(goose) {
+    change == weather.change(:straggling)
+  }
+}

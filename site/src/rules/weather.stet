@@ -59,3 +59,14 @@ pub proof fn a_crosswind_punishes_one_arm(weather: Weather, side: Side, rank: Si
     weather.change(:arm(:west, rank)) == weather.change(:arm(:east, rank))
   }
 }
+
+// The numbers that README.md gives.
+pub proof fn calm_air_and_crosswinds(side: Side, rank: Size) {
+  require rank < 5
+
+  spec in_calm = [0, 1, 2, 3, 3][rank]
+  claim Weather.calm.change(:lead) == -6 and Weather.calm.change(:straggling) == -1
+  claim Weather.calm.change(:arm(side, rank)) == in_calm
+  claim Weather.west_wind.change(:arm(:west, rank)) == in_calm - 2
+  claim Weather.east_wind.change(:arm(:east, rank)) == in_calm - 2
+}

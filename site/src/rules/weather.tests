@@ -3,6 +3,8 @@ fn arm_changes(weather: Weather, side: Side) -> List<Int> {
 }
 
 expect arm_changes(:calm, :west) == [0, 1, 2, 3, 3]
+expect arm_changes(:tailwind, :west) == [0, 1, 2, 3, 3]
+expect arm_changes(:headwind, :east) == [0, 1, 2, 3, 3]
 expect arm_changes(:thermals, :east) == [1, 2, 3, 4, 4]
 expect arm_changes(:west_wind, :west) == [-2, -1, 0, 1, 1]
 expect arm_changes(:west_wind, :east) == [0, 1, 2, 3, 3]
