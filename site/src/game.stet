@@ -85,9 +85,8 @@ pub fn proceed() {
   if @is_ready_for_next_word { return switch_side() }
   @notice = none
   before = copy @scene_now
-  var journey_after = copy @journey
-  journey_after.fly(@draft.formation) catch _ { return }
-  go_on_from(@trip.recording(journey_after))
+  flown = @trip.after_flying(@route, @draft.formation) catch _ { return }
+  go_on_from(flown)
   show_flight(before.flying_to(@scene_now))
 }
 

@@ -37,18 +37,37 @@ pub fn letter(goose: Goose) -> Text { "{Char(goose)}" }
 
 pub fn Formation.new() -> Formation { Formation { leader: none, west: [], east: [] } }
 
+pub spec fn Formation.spells(self, west_word: Str, east_word: Str) -> Bool {
+  @leader is not none and @word(:west) == west_word and @word(:east) == east_word
+}
+
 // Returns none unless the words begin with the same letter, and repeat no other.
 pub fn Formation.spelling(west_word: Str, east_word: Str) -> Formation? {
-  var formation = Formation()
-  _ = formation.put(try Goose.of(try west_word.bytes.first()), :lead)
-  for (side, word) in [(Side.west, west_word), (Side.east, east_word)] {
-    for byte in word.bytes[min(1, word.size)..] {
-      _ = formation.put(try Goose.of(byte), formation.next_place(side))
-    }
+  claim if result is some(spelled) { spelled.spells(west_word, east_word) }
+
+  // If any V spells these words, it's the result.
+  claim every wanted: Formation {
+    if wanted.spells(west_word, east_word) { result == wanted }
   }
 
-  if formation.word(:west) != west_word or formation.word(:east) != east_word { return none }
-  formation
+  west = try geese_of(west_word)
+  east = try geese_of(east_word)
+  leader = try west.first()
+  if east.first() != leader or max(west.size, east.size) > 1 + arm_length { return none }
+
+  geese = west + east[1..]
+  if geese.any(goose => geese.count(other => other == goose) > 1) { return none }
+  Formation { leader, west: west[1..], east: east[1..] }
+}
+
+// Returns none unless every letter is a capital.
+pub fn geese_of(word: Str) -> List<Goose>? {
+  claim (result is not none) == every byte in word.bytes { 'A' <= byte <= 'Z' }
+  claim if result is some(geese) { geese == word.bytes }
+
+  var geese = List<Goose>()
+  for byte in word.bytes { geese.push(try Goose.of(byte)) }
+  geese
 }
 
 pub fn Formation.arm(self, side: Side) -> [Goose] {

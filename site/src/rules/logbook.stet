@@ -2,9 +2,9 @@
 // them, so nothing that's read back can break a rule.
 import json { Json }
 import ./course { Course }
-import ./formation { Formation }
+import ./formation { Formation, Goose }
 import ./journey { Journey }
-import ./route { Route, energy_after }
+import ./route { Leg, Route, energy_after }
 
 pub const most_feathers = 3
 
@@ -24,10 +24,27 @@ pub data Logbook is Json { course: Course = :waypoints, trips: Map<Text, Trip> =
 
 pub fn Logbook.trip_on(self, course: Course) -> Trip { @trips.get(course.name) else Trip {} }
 
+pub spec fn are_words_of(days: [Words], legs: [Leg]) -> Bool {
+  days.size == legs.size
+    and every day, leg in legs { leg.formation.spells(days[day].west, days[day].east) }
+}
+
 // Stops at the first day that can't be flown, as after a word has been dropped from the lists.
 pub fn Trip.resume(self, route: Route) -> Journey {
+  claim identical(result.route, route)
+
+  // It flies nothing but the saved words, in their order, and stops early only if it has to.
+  claim result.flown.size <= @days.size and are_words_of(@days[..result.flown.size], result.flown)
+  claim if @days.get(result.flown.size) is some(next) {
+    every formation: Formation {
+      if formation.spells(next.west, next.east) { result.refusal(formation) is not none }
+    }
+  }
+
   var journey = Journey(route)
-  for words in @days {
+  for day, words in @days {
+    invariant identical(journey.route, route) and are_words_of(@days[..day], journey.flown)
+
     journey.fly(Formation.spelling(words.west, words.east) else break) catch _ { break }
   }
 
@@ -35,12 +52,45 @@ pub fn Trip.resume(self, route: Route) -> Journey {
 }
 
 pub fn Trip.recording(self, journey: Journey) -> Trip {
+  claim are_words_of(result.days, journey.flown)
+  claim result.seed == @seed and result.was_helped == @was_helped and result.best >= @best
+
   days = journey.flown.map(leg => Words {
     west: leg.formation.word(:west),
     east: leg.formation.word(:east),
   })
 
   Trip { ..self, days, best: max(@best, Score(journey, @was_helped).feathers()) }
+}
+
+// Saving loses nothing: a journey that's recorded and then resumed on its route is the same one.
+pub proof fn a_recorded_journey_is_resumed_exactly(trip: Trip, journey: Journey) {
+  claim trip.recording(journey).resume(journey.route) == journey
+}
+
+// What's saved once this V has been flown. The page shows the journey that's resumed from it.
+pub fn Trip.after_flying(self, route: Route, formation: Formation) -> Trip {
+  spec before = @resume(route)
+  claim succeeds == (before.refusal(formation) is none)
+  claim if succeeds {
+    result.seed == @seed and result.resume(route).flown.size == before.flown.size + 1
+  }
+
+  claim if succeeds {
+    every goose: Goose {
+      result.resume(route).energy(goose) == before.energy(goose) + before.preview(formation, goose)
+    }
+  }
+
+  var journey = @resume(route)
+  journey.fly(formation)
+  proof a_recorded_journey_is_resumed_exactly(self, journey)
+  @recording(journey)
+}
+
+// Storage keeps the logbook as JSON.
+pub proof fn a_logbook_reads_back(logbook: Logbook) {
+  claim json.try_decode<Logbook>(json.encode(logbook)) == logbook
 }
 
 pub fn Trip.restarted(self, seed: Int) -> Trip { Trip { seed, best: @best } }
