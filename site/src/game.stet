@@ -1,7 +1,7 @@
 // The game's state, and everything that the player can do to it.
 import storage
 import ./rules/advice
-import ./rules/coach { Remark, Spelling, hint, remark_on, remark_on_slip, spelling }
+import ./rules/coach { Remark, Spelling, remark_on, remark_on_slip, spelling }
 import ./rules/course { Course }
 import ./rules/draft { Draft, Slip }
 import ./rules/formation { Goose, Place, Side }
@@ -109,15 +109,16 @@ pub fn give_hint() {
   if @journey.is_home() { return }
   accept_help()
   @flight = none
-  way = advice.way_on(@journey, @hinted_way) else {
+  hint = advice.hint_for(@journey, @hinted_way, @hints_today + 1) else {
     @is_lost = true
     @notice = Remark { text: "The old gander can't see a way home from here.", tone: :bad }
     return
   }
 
   @hints_today += 1
-  (@draft, @notice) = hint(way.known_way[@journey.flown.size].formation, @hints_today)
-  @hinted_way = way
+  @draft = hint.draft
+  @notice = hint.remark
+  @hinted_way = hint.way
 }
 
 pub fn find_the_wrong_turn() {

@@ -1,4 +1,6 @@
 // Hints: a way home from wherever the player has got to.
+import ./coach { Remark, hint }
+import ./draft { Draft }
 import ./flock { formations_of }
 import ./journey { Journey }
 import ./route { Route }
@@ -22,6 +24,7 @@ pub fn continues(way: Route, journey: Journey) -> Bool {
 pub fn way_on(journey: Journey, earlier: Route?) -> Route? {
   claim if result is some(way) { continues(way, journey) }
   claim if journey.flown.is_empty() { result is not none }
+  claim if earlier is some(way) and continues(way, journey) { result is not none }
 
   if continues(journey.route, journey) { return journey.route }
   if earlier is some(way) and continues(way, journey) { return way }
@@ -37,8 +40,41 @@ fn search_with(words: [Text], journey: Journey) -> Route? {
   Route.checked(journey.route.flock, try search.way_home(journey.route.flock, journey.flown, ahead))
 }
 
+// `draft` is what the player is shown, and `way` is to be passed back with the next request.
+pub data Hint { way: Route, draft: Draft, remark: Remark }
+
+// Today's hints are numbered from 1. Returns none if no way home is found.
+pub fn hint_for(journey: Journey, earlier: Route?, number: Int) -> Hint? {
+  require not journey.is_home() and number >= 1
+  claim if earlier is some(way) and continues(way, journey) { result is not none }
+  claim if journey.flown.is_empty() { result is not none }
+
+  // Each hint shows a part of the way's next V, and the third shows one that can be flown.
+  claim if result is some(given) {
+    spec next = given.way.known_way[journey.flown.size].formation
+    spec shown = given.draft.formation
+    continues(given.way, journey)
+      and shown.leader == next.leader
+      and (number < 2 or shown.word(:west) == next.word(:west))
+      and (number < 3 or (shown == next and journey.refusal(shown) is none))
+  }
+
+  way = try way_on(journey, earlier)
+  proof advice_can_be_flown(way, journey)
+  (draft, remark) = hint(way.known_way[journey.flown.size].formation, number)
+  Hint { way, draft, remark }
+}
+
 // The journey as it stood on the latest day from which a way home can be found.
 pub fn last_hopeful(journey: Journey, earlier: Route?) -> Journey {
+  claim identical(result.route, journey.route)
+  claim result.flown.size <= journey.flown.size
+    and result.flown == journey.flown[..result.flown.size]
+  claim way_on(result, earlier) is not none
+  claim every days in result.flown.size + 1..=journey.flown.size {
+    way_on(journey.rewound_to(days), earlier) is none
+  }
+
   for days in reverse 1..=journey.flown.size {
     rewound = journey.rewound_to(days)
     if way_on(rewound, earlier) is not none { return rewound }
@@ -57,4 +93,12 @@ pub fn is_grounded(journey: Journey) -> Bool {
 pub proof fn advice_can_be_flown(way: Route, journey: Journey) {
   require continues(way, journey) and not journey.is_home()
   claim journey.refusal(way.known_way[journey.flown.size].formation) is none
+}
+
+// A player who flies the advised V is still on that way, so the hints last all the way home.
+pub proof fn advice_never_runs_out(way: Route, today: Journey, tomorrow: Journey) {
+  require continues(way, today) and not today.is_home()
+  require tomorrow.route == today.route
+  require tomorrow.flown == today.flown + [way.known_way[today.flown.size]]
+  claim continues(way, tomorrow)
 }

@@ -89,6 +89,14 @@ pub fn remark_on_slip(slip: Slip) -> Remark {
 
 // The first hint gives away this formation's leader, the second a word, and the third the rest.
 pub fn hint(formation: Formation, number: Int) -> (Draft, Remark) {
+  require formation.leader is not none
+
+  claim never panics
+  spec given = result.0.formation
+  claim given.leader == formation.leader
+  claim given.west == if number == 1 { [] } else { formation.west }
+  claim given.east == if number == 1 or number == 2 { [] } else { formation.east }
+
   (west, east) = (formation.word(:west), formation.word(:east))
   leader = west[..1]
   (shown, side, text) = match number {

@@ -1,4 +1,4 @@
-import ./samples { ten_day_route }
+import ./samples { ten_day_route, v }
 
 // What's said when these letters are typed, after some days of the sample route's known way.
 fn said(days: Size, letters: Str) -> Text {
@@ -34,6 +34,16 @@ test "a leader that won't do is pointed out before any word is spelled" {
   expect said(8, "") == "No days to spare: A or I must lead today."
   expect said(8, "S") == "No days to spare: A or I must lead today."
   expect said(8, "A") == "Spell a word from A along the west arm."
+}
+
+test "each hint says what it shows, and leaves the player in the arm that's unfinished" {
+  hints = [1, 2, 3].map(number => hint(v("WASP WIN"), number))
+  expect hints.map(((_, remark)) => remark.text) == [
+    "The old gander would let W lead today.",
+    "The old gander would put WASP on the west arm.",
+    "The old gander would fly WASP and WIN.",
+  ]
+  expect hints.map(((draft, _)) => draft.side) == [:west, :east, :east]
 }
 
 expect explain(:would_wear_out(['A', 'I', 'Y'])).text
