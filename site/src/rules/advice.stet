@@ -2,6 +2,7 @@
 import ./coach { Remark, hint }
 import ./draft { Draft }
 import ./flock { formations_of }
+import ./formation { Formation }
 import ./journey { Journey }
 import ./route { Route }
 import ./search { Search }
@@ -85,6 +86,10 @@ pub fn last_hopeful(journey: Journey, earlier: Route?) -> Journey {
 
 // Whether every V that these geese can spell would be refused today.
 pub fn is_grounded(journey: Journey) -> Bool {
+  claim result
+    == (not journey.is_home()
+      and every formation: Formation { journey.refusal(formation) is not none })
+
   not journey.is_home()
     and formations_of(journey.route.flock.words).all(it => journey.refusal(it) is not none)
 }

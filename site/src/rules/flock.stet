@@ -14,6 +14,8 @@ pub type Flock {
   pub readonly words: List<Text>,
 }
   claim @geese.size == flock_size
+  // A leader alone is never a word, so the two words of a V always differ.
+  claim every word in @words { word.size >= 2 }
 
 // Returns none unless the name is nine different capital letters.
 pub fn Flock.named(name: Str) -> Flock? {
@@ -27,10 +29,12 @@ pub fn Flock.named(name: Str) -> Flock? {
 }
 
 fn spelled_from(letters: Str, text: Str) -> List<Text> {
+  claim every word in result { word.size >= 2 }
+
   var words = List<Text>()
   for line in text.lines() {
     for word in line.split(' ') {
-      if word.bytes.all(byte => letters.bytes.has(byte)) { words.push(word) }
+      if word.size >= 2 and word.bytes.all(byte => letters.bytes.has(byte)) { words.push(word) }
     }
   }
 
@@ -47,22 +51,62 @@ fn Flock.can_spell(self, formation: Formation, side: Side) -> Bool {
   formation.arm(side).all(goose => @geese.has(goose)) and @words.has(formation.word(side))
 }
 
+pub spec fn is_made_of(formation: Formation, words: [Text]) -> Bool {
+  formation.leader is not none
+    and not formation.west.is_empty()
+    and every side: Side { words.has(formation.word(side)) }
+}
+
 // Every V that can be made of these words, each way round.
 pub fn formations_of(words: [Text]) -> List<Formation> {
+  claim every wanted: Formation {
+    if is_made_of(wanted, words) { result.has(wanted) }
+  }
+
   var formations = List<Formation>()
   for i, west in words {
-    for east in words[..i] {
+    invariant every wanted: Formation {
+      if is_made_of(wanted, words[..i]) { formations.has(wanted) }
+    }
+
+    for j, east in words[..i] {
+      invariant every wanted: Formation {
+        if is_made_of(wanted, words[..i]) { formations.has(wanted) }
+      }
+
+      invariant every wanted: Formation {
+        every other in words[..j] {
+          if wanted.spells(west, other) or wanted.spells(other, west) { formations.has(wanted) }
+        }
+      }
+
       if not share_only_the_leader(west, east) { continue }
       formation = Formation.spelling(west, east) else continue
       formations.push(formation.mirrored())
       formations.push(formation)
+    }
+
+    prove every wanted: Formation {
+      if is_made_of(wanted, words[..i + 1]) { formations.has(wanted) }
+    } by {
+      the_words_differ(wanted)
     }
   }
 
   formations
 }
 
+proof fn the_words_differ(formation: Formation) {
+  claim if formation.leader is not none and not formation.west.is_empty() {
+    formation.word(:west) != formation.word(:east)
+  }
+}
+
 // This is much quicker than finding out by building the V.
 fn share_only_the_leader(west: Str, east: Str) -> Bool {
+  claim every formation: Formation {
+    if formation.spells(west, east) or formation.spells(east, west) { result }
+  }
+
   west[0] == east[0] and not west.bytes[1..].any(byte => east.bytes.has(byte))
 }
