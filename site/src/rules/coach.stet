@@ -16,6 +16,9 @@ pub fn spelling(flock: Flock, letters: Str) -> Spelling {
 }
 
 pub fn remark_on(journey: Journey, draft: Draft) -> Remark {
+  // The coach approves of a V exactly when it can be flown.
+  claim (result.tone == :good) == (journey.refusal(draft.formation) is none)
+
   leader = draft.formation.leader else return ask_for_leader(journey)
   if is_short_of_days(journey) and journey.has_led(leader) {
     return explain(:must_be_led_by(journey.yet_to_lead()))

@@ -1,5 +1,5 @@
 // Nine geese, and the built-in words that they can spell.
-import ./formation { Formation, Goose, Side }
+import ./formation { Formation, Goose, Side, geese_of }
 
 pub const flock_size = 9
 
@@ -14,14 +14,17 @@ pub type Flock {
   pub readonly words: List<Text>,
 }
   claim @geese.size == flock_size
+  // A goose is known by its letter, so two with the same letter would share a place and an energy.
+  claim every later in 0..@geese.size { not @geese[..later].has(@geese[later]) }
   // A leader alone is never a word, so the two words of a V always differ.
   claim every word in @words { word.size >= 2 }
 
 // Returns none unless the name is nine different capital letters.
 pub fn Flock.named(name: Str) -> Flock? {
-  geese = name.bytes.filter_map(byte => Goose.of(byte))
-  if name.size != flock_size or geese.size != flock_size { return none }
-  if Set.of(geese).size != flock_size { return none }
+  claim if result is some(flock) { flock.geese == name.bytes }
+
+  geese = try geese_of(name)
+  if geese.size != flock_size or Set.of(geese).size != flock_size { return none }
 
   everyday_words = spelled_from(name, everyday_text)
   words = (everyday_words + spelled_from(name, rare_text)).sorted()

@@ -1,3 +1,4 @@
+import ./course { Course }
 import ./formation { arm_length }
 
 fn waypoints() -> Flock {
@@ -12,6 +13,7 @@ test "a flock is nine different capital letters" {
   expect Flock.named("MIGRATION") is none
   expect Flock.named("VOYAGERS") is none
   expect Flock.named("waypoints") is none
+  expect Flock.named("WAYPOINTS!") is none
 }
 
 test "both arms must be built-in words, spelled by this flock" {
@@ -24,8 +26,21 @@ test "both arms must be built-in words, spelled by this flock" {
   expect not waypoints().can_form(Formation())
 }
 
+fn words_in(text: Str) -> List<Text> {
+  text.replace("\n", " ").trim().split(' ').list().map(word => copy word)
+}
+
+test "each course's flock knows just the built-in words that its letters spell" {
+  course = each(Course.all)
+  strangers = "ABCDEFGHIJKLMNOPQRSTUVWXYZ".bytes.filter(byte => not course.letters.has(byte))
+  everyday = words_in(everyday_text).filter(word => not strangers.any(byte => word.has(byte)))
+  rare = words_in(rare_text).filter(word => not strangers.any(byte => word.has(byte)))
+  expect course.flock().everyday_words == everyday
+  expect course.flock().words == (everyday + rare).sorted()
+}
+
 test "every built-in word fits an arm, and is listed once" {
-  words = (everyday_text + rare_text).replace("\n", " ").trim().split(' ').list()
+  words = words_in(everyday_text + rare_text)
   expect Set.of(words).size == words.size
   for word in words {
     expect 2 <= word.size <= arm_length + 1

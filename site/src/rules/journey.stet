@@ -54,6 +54,14 @@ pub fn Journey.refusal(self, formation: Formation) -> Refusal? {
     == (@today() is some(weather)
       and ends_well(@route.flock, @flown + [Leg { weather, formation }], @route.days()))
 
+  // The geese that are named as worn out are just those that the previews take to 0 or less.
+  claim if result is some(:would_wear_out(named)) {
+    every goose: Goose {
+      named.has(goose)
+        == (@route.flock.geese.has(goose) and @energy(goose) + @preview(formation, goose) <= 0)
+    }
+  }
+
   weather = @today() else return Refusal.already_home
   if not @route.flock.can_form(formation) { return Refusal.not_two_words }
 
@@ -110,6 +118,36 @@ pub proof fn only_words_are_flown(journey: Journey, day: Size, side: Side) {
   claim flock.words.has(formation.word(side))
   claim formation.leader is some(leader) and flock.geese.has(leader)
   claim every goose in formation.arm(side) { flock.geese.has(goose) }
+}
+
+// The rules again, from the player's side, without `ends_well` or `can_form`.
+pub proof fn a_v_is_refused_only_for_a_rule(journey: Journey, formation: Formation) {
+  require not journey.is_home()
+
+  spec flock = journey.route.flock
+  spec is_two_words = every side: Side {
+    flock.words.has(formation.word(side)) and every byte in formation.word(side).bytes {
+      any goose in flock.geese { goose == byte }
+    }
+  }
+
+  spec wears_nobody_out = every goose in flock.geese {
+    journey.energy(goose) + journey.preview(formation, goose) > 0
+  }
+
+  spec waiting =
+    flock.geese.count(goose => not journey.has_led(goose) and formation.leader != goose)
+  claim (journey.refusal(formation) is none)
+    == (is_two_words and wears_nobody_out and waiting < journey.days_left())
+
+  spec legs =
+    journey.flown + [Leg { weather: journey.route.weather(journey.flown.size), formation }]
+  prove flock.can_form(formation) == is_two_words
+  prove every goose: Goose {
+    has_led(legs, goose) == (journey.has_led(goose) or formation.leader == goose)
+  }
+
+  prove yet_to_lead(flock, legs).size == waiting
 }
 
 // A player who has kept to the known way is never refused its next formation, so it leads home.
