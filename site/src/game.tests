@@ -2,6 +2,8 @@ import test_tabs { css, wait }
 import ./player {
   day, energies, fly, known_way, open_after, open_game, remark, spell, storage_key, words,
 }
+import ./rules/course { Course }
+import ./rules/released { released_logbook }
 import ./rules/samples { wasteful_days }
 
 with test_tabs
@@ -11,6 +13,17 @@ test "a journey outlasts a reload" {
   fly(tab, ["WASP WIN"])
   tab.reload()
   expect day(tab) == "Day 2 of 10" and energies(tab) == "5 11 10 13 10 11 12 10 12"
+}
+
+// The other tests of released routes run as native code, and this one as the page's JavaScript.
+test "a save from an earlier release still brings all six flocks home" {
+  set_time_limit(120s)
+  tab = open_game()
+  tab.store(:local, storage_key, released_logbook)
+  for index, energy in [69, 87, 65, 87, 56, 47] {
+    if index > 0 { tab.click("On to {Course.all[index].letters}") }
+    expect tab.is_visible("Your flock has {energy} energy, and his had {energy}")
+  }
 }
 
 test "the known way comes home with three feathers, which are kept" {

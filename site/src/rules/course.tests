@@ -1,3 +1,4 @@
+import crc
 import ./formation { Side }
 import ./journey { Journey }
 
@@ -38,4 +39,15 @@ test "routes have crosswinds from both sides" {
 test "a seed always gives the same route, and another seed another" {
   expect Course.waypoints.route(1) == Course.waypoints.route(1)
   expect Course.waypoints.route(1) != Course.waypoints.route(2)
+}
+
+// released.tests can only sample the seeds. This notices a change to the everyday words, or to
+// their order, however few routes it would alter.
+test "the search is given the Vs that it was released with, in the same order" {
+  fingerprints = Course.all.map(course => {
+    formations = copy course.search(course.flock()).formations
+    crc.crc32(0, formations.map(it => "{it.word(:west)} {it.word(:east)}").join(","))
+  })
+
+  expect fingerprints == [1992820479, 3357131510, 3635701533, 1199463391, 1906153908, 4069682633]
 }
