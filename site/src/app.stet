@@ -13,7 +13,10 @@ import ./panel/builder { Builder }
 import ./panel/forecast { Forecast }
 import ./panel/progress { Progress }
 import ./panel/reminder { Reminder }
+import ./sky/paint { CanvasLettering, Lettering }
 import ./sky/sky { Sky }
+
+with Lettering = CanvasLettering {}
 
 type Sheet = flocks | log | word_book | help
 

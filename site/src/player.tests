@@ -1,6 +1,7 @@
 // What a player does and sees, for the page tests.
 import json
 import test_tabs { BrowserTab, css, open_blank_tab }
+import ./sky/layout { Layout }
 
 // The first route of WAYPOINTS has this weather: thermals, tailwind, calm, west wind, west wind,
 // east wind, headwind, east wind, west wind and tailwind.
@@ -45,6 +46,11 @@ pub fn fly(tab: BrowserTab, days: [Str]) {
     spell(tab, words)
     tab.press("enter")
   }
+}
+
+pub fn measure(tab: BrowserTab) -> Layout {
+  box = tab.bounding_box(css("canvas"))
+  Layout { width: box.width, height: box.height }
 }
 
 pub fn goose_key(goose: u8) -> Text { css("#goose-{goose}") }

@@ -19,13 +19,24 @@ pub fn fill_oval(pen: Pen, x: F64, y: F64, radius_x: F64, radius_y: F64) {
   pen.fill()
 }
 
+// A canvas keeps only pixels, so its text goes through this port, where a test can read it.
+pub port Lettering {
+  fill_text(pen: Pen, text: Str, x: F64, y: F64)
+}
+
+pub data CanvasLettering {}
+
+pub CanvasLettering is Lettering {
+  fn fill_text(self, pen: Pen, text: Str, x: F64, y: F64) { pen.fill_text(text, x, y) }
+}
+
 // Writes bold text, centered on the point.
 pub fn write(pen: Pen, text: Str, x: F64, y: F64, size: F64, color: Str) {
   pen.font = "700 {size}px system-ui, sans-serif"
   pen.text_align = :center
   pen.text_baseline = :middle
   pen.fill_style = color
-  pen.fill_text(text, x, y + size * 0.06)
+  Lettering.fill_text(pen, text, x, y + size * 0.06)
 }
 
 // A number from 0 to 1 that looks random, but is always the same for the same arguments.

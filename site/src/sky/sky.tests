@@ -1,13 +1,8 @@
 import test_tabs { BrowserTab, TestColor, css, wait }
-import ../player { fly, known_way, open_after, open_game, spell, words }
+import ../player { fly, known_way, measure, open_after, open_game, spell, words }
 import ./layout { Layout, Point }
 
 with test_tabs
-
-fn measure(tab: BrowserTab) -> Layout {
-  box = tab.bounding_box(css("canvas"))
-  Layout { width: box.width, height: box.height }
-}
 
 fn click_at(tab: BrowserTab, at: Point) { drag(tab, at, at) }
 
@@ -117,6 +112,32 @@ test "each tag shows its goose's gain or loss, and each ring its energy" {
   // W has 4, so its ring runs clockwise past three o'clock, and stops short of six.
   expect color_near(tab, spots[1], 0.217, 0.0) == "amber"
   expect color_near(tab, spots[1], 0.0, 0.217) == "ink"
+}
+
+// Whether any pixel of this row, from `from` to `to` across, has this color.
+fn row_has(tab: BrowserTab, at: Point, from: F64, to: F64, down: F64, color: Str) -> Bool {
+  List
+    .filled_by(13, step => from + (to - from) * F64(step) / 12.0)
+    .any(across => color_near(tab, at, across, down) == color)
+}
+
+// labels.tests reads what's written where. This sees that it reaches the canvas, and isn't covered.
+test "the letters and digits show against what's behind them" {
+  set_time_limit(120s)
+  tab = open_game()
+  tab.resize(1280, 800, pixel_ratio: 2.0)
+  layout = measure(tab)
+  wait(300ms)
+
+  // In any typeface, an I has ink in its middle, and an O has it only at the sides.
+  (o, i) = (layout.straggling(4), layout.straggling(5))
+  expect color_near(tab, i, 0.0, 0.0) == "ink" and color_near(tab, o, 0.0, 0.0) == "cream"
+  expect row_has(tab, o, 0.0, 0.14, 0.0, "ink")
+
+  // These are the two halves of a tag, and then the numbers in two empty places.
+  expect row_has(tab, o, -0.22, -0.04, 0.36, "cream") and row_has(tab, o, 0.04, 0.22, 0.36, "cream")
+  expect row_has(tab, layout.lead(), -0.14, 0.14, 0.0, "loss")
+  expect row_has(tab, layout.in_arm(:west, 1), -0.14, 0.14, 0.0, "gain")
 }
 
 test "the V is shown in flight, and then its geese fall out with the leader in gold" {
