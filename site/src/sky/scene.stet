@@ -17,6 +17,16 @@ pub data Scene {
 }
 
 pub fn Scene.new(journey: Journey, draft: Draft) -> Scene {
+  // The canvas and the controls are given each goose's own place, energy and preview.
+  claim result.members.map(member => member.goose) == journey.route.flock.geese
+  claim every member in result.members {
+    member.place == draft.formation.place_of(member.goose)
+      and member.energy == journey.energy(member.goose)
+      and member.change == journey.preview(draft.formation, member.goose)
+  }
+
+  claim result.weather == journey.today()
+
   members = journey.route.flock.geese.map(goose => Member {
     goose,
     place: draft.formation.place_of(goose),
@@ -36,6 +46,10 @@ pub fn Scene.flying_to(take self, after: Scene) -> Scene {
 
 // The places in the V that no goose has, each with the change that it would give today.
 pub fn Scene.open_places(self) -> List<(Place, Int)> {
+  claim every (place, change) in result {
+    @weather is some(today) and change == today.change(place)
+  }
+
   weather = @weather else return []
   open = places_in_the_v().filter(place => not @members.any(member => member.place == place))
   open.map(place => (place, weather.change(place)))
