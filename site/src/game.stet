@@ -147,8 +147,8 @@ fn go_on_from(trip: Trip) {
 }
 
 fn keep(trip: Trip) {
-  name = @course.name
-  @logbook.change(it => it.trips[name] = trip)
+  flown_on = @course
+  @logbook.change(it => it.keep(flown_on, trip))
 }
 
 fn begin_day() {

@@ -82,6 +82,15 @@ test "two tabs take turns at one journey" {
   expect first.texts(css(".progress .flown")) == ["W", "T"]
 }
 
+test "a tab that has missed another's landing doesn't take its feathers away" {
+  tab = open_game()
+  tab.store(:local, storage_key, released_logbook, is_heard: false)
+  fly(tab, ["WASP WIN"])
+  tab.click("Flocks")
+  expect tab.texts(css(".course .standing"))[..2] == ["On day 2", "Home"]
+  expect tab.count(css("#course-waypoints .earned")) == 3
+}
+
 test "a save that has been tampered with is flown only as far as the rules allow" {
   tab = open_after(["WASP WIN", "WASP WIN", "WASP WIN"])
   expect day(tab) == "Day 3 of 10"

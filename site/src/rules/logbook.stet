@@ -24,6 +24,18 @@ pub data Logbook is Json { course: Course = :waypoints, trips: Map<Text, Trip> =
 
 pub fn Logbook.trip_on(self, course: Course) -> Trip { @trips.get(course.name) else Trip {} }
 
+// The trip may come from a tab that has missed another's saves, so its `best` can be out of date.
+pub fn Logbook.keep(edit self, course: Course, trip: Trip) {
+  claim @course == old @course
+  claim @trip_on(course) == Trip { ..trip, best: @trip_on(course).best }
+  claim @trip_on(course).best == max(trip.best, (old self).trip_on(course).best)
+  claim every other: Course {
+    other == course or @trip_on(other) == (old self).trip_on(other)
+  }
+
+  @trips[course.name] = Trip { ..trip, best: max(trip.best, @trip_on(course).best) }
+}
+
 pub spec fn are_words_of(days: [Words], legs: [Leg]) -> Bool {
   days.size == legs.size
     and every day, leg in legs { leg.formation.spells(days[day].west, days[day].east) }
