@@ -4,7 +4,7 @@ import ./draft { Draft }
 import ./flock { formations_of }
 import ./formation { Formation }
 import ./journey { Journey }
-import ./route { Route }
+import ./route { Leg, Route }
 import ./search { Search }
 
 const search_width = 60
@@ -104,6 +104,10 @@ pub proof fn advice_can_be_flown(way: Route, journey: Journey) {
 pub proof fn advice_never_runs_out(way: Route, today: Journey, tomorrow: Journey) {
   require continues(way, today) and not today.is_home()
   require tomorrow.route == today.route
-  require tomorrow.flown == today.flown + [way.known_way[today.flown.size]]
-  claim continues(way, tomorrow)
+
+  spec formation = way.known_way[today.flown.size].formation
+  claim if today.today() is some(weather)
+      and tomorrow.flown == today.flown + [Leg { weather, formation }] {
+    continues(way, tomorrow)
+  }
 }

@@ -54,6 +54,7 @@ fn Flock.can_spell(self, formation: Formation, side: Side) -> Bool {
   formation.arm(side).all(goose => @geese.has(goose)) and @words.has(formation.word(side))
 }
 
+// A leader alone is left out, since that's the one V whose two words could be the same.
 pub spec fn is_made_of(formation: Formation, words: [Text]) -> Bool {
   formation.leader is not none
     and not formation.west.is_empty()
@@ -89,6 +90,7 @@ pub fn formations_of(words: [Text]) -> List<Formation> {
       formations.push(formation)
     }
 
+    // No V pairs a word with itself, so the earlier words were all that this one needed.
     prove every wanted: Formation {
       if is_made_of(wanted, words[..i + 1]) { formations.has(wanted) }
     } by {

@@ -143,10 +143,6 @@ pub proof fn a_v_is_refused_only_for_a_rule(journey: Journey, formation: Formati
   spec legs =
     journey.flown + [Leg { weather: journey.route.weather(journey.flown.size), formation }]
   prove flock.can_form(formation) == is_two_words
-  prove every goose: Goose {
-    has_led(legs, goose) == (journey.has_led(goose) or formation.leader == goose)
-  }
-
   prove yet_to_lead(flock, legs).size == waiting
 }
 
