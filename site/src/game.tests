@@ -157,3 +157,11 @@ test "a flock that lands more tired than the old gander's misses that feather" {
   expect tab.texts(css(".arrival .met strong"))
     == ["Every goose took its turn", "Find your own way"]
 }
+
+test "once the flock is home, letters, hints and Enter change nothing, and cost no feather" {
+  tab = open_after(known_way)
+  saved = tab.stored(:local, storage_key)
+  for key in ["w", "?", "enter"] { tab.press(key) }
+  expect tab.stored(:local, storage_key) == saved
+  expect tab.count(css(".arrival .met")) == 3
+}

@@ -25,6 +25,7 @@ test "the coach follows the spelling of two words" {
   expect said(0, "WASP") == "WASP is a word. Make it longer, or start the next."
   expect said(0, "WASPW") == "Spell a word from W along the east arm."
   expect said(0, "WASPWIS") == "S has a place already. Only the leader is in both words."
+  expect said(0, "POINTSA") == "That arm is full. A word has six letters at most."
   expect said(0, "WASPWIN") == "Two good words. Ready to fly!"
   expect said(0, "WTWIN") == "No word that these geese know begins WT."
 }
@@ -34,6 +35,14 @@ test "a leader that won't do is pointed out before any word is spelled" {
   expect said(8, "") == "No days to spare: A or I must lead today."
   expect said(8, "S") == "No days to spare: A or I must lead today."
   expect said(8, "A") == "Spell a word from A along the west arm."
+}
+
+// S and T have 1 each. A straggler loses 1 in the east wind, and T gains 1 in the lee.
+test "a follower that would wear out is named" {
+  var journey = Journey(ten_day_route())
+  for words in ["SPINY STOW", "WASP WIN", "TAP TIN", "YAP YIN"] { journey.fly(v(words)) }
+  expect remark_on(journey, Draft { formation: v("NOT NAP") }).text
+    == "That would wear out S. Try other places."
 }
 
 test "each hint says what it shows, and leaves the player in the arm that's unfinished" {
