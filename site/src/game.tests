@@ -91,6 +91,27 @@ test "a tab that has missed another's landing doesn't take its feathers away" {
   expect tab.count(css("#course-waypoints .earned")) == 3
 }
 
+test "a tab that has missed another's landing doesn't write its own day over that journey" {
+  tab = open_game()
+  tab.store(:local, storage_key, released_logbook, is_heard: false)
+  fly(tab, ["WASP WIN"])
+  expect day(tab) == "Home"
+}
+
+test "agreeing to start one flock over doesn't erase the flock that another tab has since chosen" {
+  set_time_limit(120s)
+  (tab, other) = (open_game(), open_game())
+  tab.store(:local, storage_key, released_logbook)
+  tab.click("Go back a day")
+  tab.click("Flocks")
+  tab.click("Start over")
+  expect tab.is_visible("The days that WAYPOINTS has flown will be lost.")
+  other.click("Flocks")
+  other.click(css("#course-snowflake"))
+  tab.click("Go back")
+  expect day(other) == "Home"
+}
+
 test "a save that has been tampered with is flown only as far as the rules allow" {
   tab = open_after(["WASP WIN", "WASP WIN", "WASP WIN"])
   expect day(tab) == "Day 3 of 10"
