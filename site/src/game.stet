@@ -10,8 +10,7 @@ import ./rules/route { Route }
 import ./sky/scene { Scene }
 
 // Another tab may be flying the same journey, so what it saves begins a new day here too.
-pub live logbook =
-  storage.slot("two-words-flying-south", Logbook {}, on.outside_change: begin_day())
+pub live logbook = storage.slot("two-words-flying-south", Logbook(), on.outside_change: begin_day())
 
 pub live course = @logbook.value.course
 pub live trip = @logbook.value.trip_on(@course)
@@ -147,8 +146,8 @@ fn go_on_from(trip: Trip) {
 }
 
 fn keep(trip: Trip) {
-  flown_on = @course
-  @logbook.change(it => it.keep(flown_on, trip))
+  seen = copy @logbook.value
+  _ = @logbook.change(it => it.keep(seen, trip))
 }
 
 fn begin_day() {

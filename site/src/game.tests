@@ -98,6 +98,25 @@ test "a tab that has missed another's landing doesn't write its own day over tha
   expect day(tab) == "Home"
 }
 
+// These are the clicks of everything that saves a journey, on a day that has lost the way.
+const saving_clicks: [Str] = [
+  "Fly", "Go back a day", "Find the wrong turn", "Word book, Open the book",
+  "Flocks, Start over, Go back", "Flocks, New weather, Go back",
+]
+
+test "whatever is done in a tab that has missed a save, that save is kept, and then shown" {
+  set_time_limit(120s)
+  clicks = each(saving_clicks)
+  tab = open_after(wasteful_days[..7])
+  tab.click("Hint")
+  spell(tab, wasteful_days[7])
+  tab.store(:local, storage_key, released_logbook, is_heard: false)
+  for target in clicks.split_text(", ") { tab.click(target) }
+  expect day(tab) == "Home"
+  tab.reload()
+  expect tab.is_visible("Your flock has 69 energy, and his had 69")
+}
+
 test "agreeing to start one flock over doesn't erase the flock that another tab has since chosen" {
   set_time_limit(120s)
   (tab, other) = (open_game(), open_game())

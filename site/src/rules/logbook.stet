@@ -19,21 +19,35 @@ pub data Trip is Json {
   best: Feathers = 0,
 }
 
-// `trips` is keyed by the course's name.
-pub data Logbook is Json { course: Course = :waypoints, trips: Map<Text, Trip> = Map() }
+// `trips` is keyed by the course's name. It's private, so that only `keep` can replace a trip.
+pub type Logbook { pub course: Course = :waypoints, trips: Map<Text, Trip> = Map() }
+pub Logbook is Json
+
+pub fn Logbook.new() -> Logbook { Logbook {} }
 
 pub fn Logbook.trip_on(self, course: Course) -> Trip { @trips.get(course.name) else Trip {} }
 
-// The trip may come from a tab that has missed another's saves, so its `best` can be out of date.
-pub fn Logbook.keep(edit self, course: Course, trip: Trip) {
+// Saves the chosen course's trip. `seen` is the logbook as it was shown when the player acted, and
+// if another tab has changed it since, this returns false.
+pub fn Logbook.keep(edit self, seen: Logbook, trip: Trip) -> Bool {
+  claim result == (old self == seen)
   claim @course == old @course
-  claim @trip_on(course) == Trip { ..trip, best: @trip_on(course).best }
-  claim @trip_on(course).best == max(trip.best, (old self).trip_on(course).best)
-  claim every other: Course {
-    other == course or @trip_on(other) == (old self).trip_on(other)
+  claim if result {
+    @trip_on(@course) == Trip { ..trip, best: max(trip.best, seen.trip_on(@course).best) }
+  } else {
+    identical(self, old self)
   }
 
+  // No journey is replaced but the one that the player was looking at, and no best score is lowered.
+  claim every course: Course {
+    spec before = (old self).trip_on(course)
+    (@trip_on(course) == before or (course == seen.course and before == seen.trip_on(course)))
+      and @trip_on(course).best >= before.best
+  }
+
+  course = seen.course
   @trips[course.name] = Trip { ..trip, best: max(trip.best, @trip_on(course).best) }
+  true
 }
 
 pub spec fn are_words_of(days: [Words], legs: [Leg]) -> Bool {
