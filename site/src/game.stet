@@ -85,8 +85,7 @@ pub fn proceed() {
   @notice = none
   before = copy @scene_now
   flown = @trip.after_flying(@route, @draft.formation) catch _ { return }
-  go_on_from(flown)
-  show_flight(before.flying_to(@scene_now))
+  if go_on_from(flown) { show_flight(before.flying_to(@scene_now)) }
 }
 
 // The day has already counted, so the player can cut this short by starting on the next.
@@ -100,13 +99,13 @@ action show_flight(scene: Scene) {
 
 pub fn go_back_a_day() {
   last = copy (@journey.flown.last() else return)
-  go_on_from(@trip.recording(@journey.rewound_to(@journey.flown.size - 1)))
-  @draft.formation = last.formation
+  if go_on_from(@trip.recording(@journey.rewound_to(@journey.flown.size - 1))) {
+    @draft.formation = last.formation
+  }
 }
 
 pub fn give_hint() {
-  if @journey.is_home() { return }
-  accept_help()
+  if @journey.is_home() or not accept_help() { return }
   @flight = none
   hint = advice.hint_for(@journey, @hinted_way, @hints_today + 1) else {
     @is_lost = true
@@ -121,18 +120,23 @@ pub fn give_hint() {
 }
 
 pub fn find_the_wrong_turn() {
-  accept_help()
-  go_on_from(@trip.recording(advice.last_hopeful(@journey, @hinted_way)))
+  if not accept_help() { return }
+  if not go_on_from(@trip.recording(advice.last_hopeful(@journey, @hinted_way))) { return }
   @notice = Remark { text: "The old gander can see a way home from day {@journey.flown.size + 1}." }
 }
 
-// Help that comes once the flock is home costs no feather.
-pub fn accept_help() {
-  if not @journey.is_home() { keep(Trip { ..@trip, was_helped: true }) }
+// Help that comes once the flock is home costs no feather. Returns false if `keep` does.
+pub fn accept_help() -> Bool {
+  @journey.is_home() or keep(@logbook.value, Trip { ..@trip, was_helped: true })
 }
 
-pub fn start_over() { go_on_from(@trip.restarted(@seed)) }
-pub fn change_weather() { go_on_from(@trip.restarted(2 + Random.below(1_000_000_000))) }
+// The player may have been asked first, so `seen` is the logbook that the question was about.
+pub fn start_over(seen: Logbook) { restart(seen, @seed) }
+pub fn change_weather(seen: Logbook) { restart(seen, 2 + Random.below(1_000_000_000)) }
+
+fn restart(seen: Logbook, seed: Int) {
+  if keep(seen, @trip.restarted(seed)) { begin_day() }
+}
 
 pub fn choose_course(course: Course) {
   if course == @course { return }
@@ -140,14 +144,18 @@ pub fn choose_course(course: Course) {
   begin_day()
 }
 
-fn go_on_from(trip: Trip) {
-  keep(trip)
+fn go_on_from(trip: Trip) -> Bool {
+  if not keep(@logbook.value, trip) { return false }
   begin_day()
+  true
 }
 
-fn keep(trip: Trip) {
-  seen = copy @logbook.value
-  _ = @logbook.change(it => it.keep(seen, trip))
+// If another tab has saved since `seen`, this shows that tab's game instead, and returns false.
+fn keep(take seen: Logbook, trip: Trip) -> Bool {
+  if @logbook.change(it => it.keep(seen, trip)) { return true }
+  begin_day()
+  @notice = Remark { text: "Another tab has changed the game, so that wasn't done.", tone: :bad }
+  false
 }
 
 fn begin_day() {

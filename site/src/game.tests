@@ -82,34 +82,38 @@ test "two tabs take turns at one journey" {
   expect first.texts(css(".progress .flown")) == ["W", "T"]
 }
 
-test "a tab that has missed another's landing doesn't take its feathers away" {
-  tab = open_game()
-  tab.store(:local, storage_key, released_logbook, is_heard: false)
-  fly(tab, ["WASP WIN"])
-  tab.click("Flocks")
-  expect tab.texts(css(".course .standing"))[..2] == ["On day 2", "Home"]
-  expect tab.count(css("#course-waypoints .earned")) == 3
-}
-
-test "a tab that has missed another's landing doesn't write its own day over that journey" {
+test "a tab that has missed another's landing takes away neither its journey nor its feathers" {
   tab = open_game()
   tab.store(:local, storage_key, released_logbook, is_heard: false)
   fly(tab, ["WASP WIN"])
   expect day(tab) == "Home"
+  tab.click("Flocks")
+  expect tab.texts(css(".course .standing"))[..2] == ["Home", "Home"]
+  expect tab.count(css("#course-waypoints .earned")) == 3
 }
 
-// These are the clicks of everything that saves a journey, on a day that has lost the way.
+test "a tab that has missed a change of flock says so, gives no free hint, and can then play on" {
+  tab = open_game()
+  tab.store(:local, storage_key, `{"course": "snowflake"}`, is_heard: false)
+  tab.click("Hint")
+  expect remark(tab) == "Another tab has changed the game, so that wasn't done."
+  expect day(tab) == "Day 1 of 11" and words(tab) == "/"
+  fly(tab, ["SNOW SAFE"])
+  expect day(tab) == "Day 2 of 11"
+}
+
+// These are the clicks of everything that saves a journey.
 const saving_clicks: [Str] = [
-  "Fly", "Go back a day", "Find the wrong turn", "Word book, Open the book",
+  "Fly", "Hint", "Go back a day", "Find the wrong turn", "Word book, Open the book",
   "Flocks, Start over, Go back", "Flocks, New weather, Go back",
 ]
 
 test "whatever is done in a tab that has missed a save, that save is kept, and then shown" {
-  set_time_limit(120s)
+  set_time_limit(3m)
   clicks = each(saving_clicks)
   tab = open_after(wasteful_days[..7])
-  tab.click("Hint")
   spell(tab, wasteful_days[7])
+  if clicks == "Find the wrong turn" { tab.press("enter") }
   tab.store(:local, storage_key, released_logbook, is_heard: false)
   for target in clicks.split_text(", ") { tab.click(target) }
   expect day(tab) == "Home"

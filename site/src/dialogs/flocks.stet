@@ -32,8 +32,9 @@ pub view Flocks(on.close) {
       <p>"{game.course.letters} can set out again, in the same weather or in new."</p>
       <button
         on.click={
+          seen = copy game.logbook.value
           if await may_abandon() {
-            game.start_over()
+            game.start_over(seen)
             await on.close()
           }
         }
@@ -42,8 +43,9 @@ pub view Flocks(on.close) {
       </button>
       <button
         on.click={
+          seen = copy game.logbook.value
           if await may_abandon() {
-            game.change_weather()
+            game.change_weather(seen)
             await on.close()
           }
         }

@@ -13,7 +13,7 @@ pub view WordBook(on.close) {
         "These geese know {game.flock.words.size} words, of two to six letters. Looking them up counts as a hint, and costs a feather."
       </p>
       <footer>
-        <button class="primary" on.click={game.accept_help()}>"Open the book"</button>
+        <button class="primary" on.click={_ = game.accept_help()}>"Open the book"</button>
       </footer>
     }
   </Frame>

@@ -45,8 +45,8 @@ pub fn Logbook.keep(edit self, seen: Logbook, trip: Trip) -> Bool {
       and @trip_on(course).best >= before.best
   }
 
-  course = seen.course
-  @trips[course.name] = Trip { ..trip, best: max(trip.best, @trip_on(course).best) }
+  if self != seen { return false }
+  @trips[@course.name] = Trip { ..trip, best: max(trip.best, @trip_on(@course).best) }
   true
 }
 
