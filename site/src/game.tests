@@ -179,6 +179,26 @@ test "hints lead home from off the known way, and cost a feather" {
   expect not tab.texts(css(".arrival .met strong")).has("Find your own way")
 }
 
+// The search finds a way from here, but not from the next day of that way.
+const narrow_days: [Str] = ["ASH AIR", "GIN GAS", "TAR TINS", "RING RATS"]
+
+test "a player who flies the hinted V still gets a hint after a reload or another flock's hint" {
+  set_time_limit(120s)
+  is_reloaded = each(false, true)
+  tab = open_after(narrow_days, course: :nightjars)
+  for key in ["?", "?", "?", "enter"] { tab.press(key) }
+  if is_reloaded {
+    tab.reload()
+  } else {
+    for target in ["Flocks", css("#course-waypoints"), "Hint", "Flocks", css("#course-nightjars")] {
+      tab.click(target)
+    }
+  }
+
+  tab.click("Hint")
+  expect day(tab) == "Day 6 of 10" and remark(tab).starts_with("The old gander would let ")
+}
+
 test "a flock that's lost or grounded is told so, and can go back to its wrong turn" {
   set_time_limit(120s)
   tab = open_after(wasteful_days[..7])

@@ -1,6 +1,7 @@
 // What a player does and sees, for the page tests.
 import json
 import test_tabs { BrowserTab, css, open_blank_tab }
+import ./rules/course { Course }
 import ./sky/layout { Layout }
 
 // The first route of WAYPOINTS has this weather: thermals, tailwind, calm, west wind, west wind,
@@ -19,18 +20,15 @@ pub fn open_game(is_touch: Bool = false, is_animated: Bool = false) -> BrowserTa
 pub const storage_key = "two-words-flying-south"
 
 // Opens the page as if these days had been flown on an earlier visit, which is quicker than typing.
-pub fn open_after(days: [Str]) -> BrowserTab {
+pub fn open_after(days: [Str], course: Course = :waypoints) -> BrowserTab {
   tab = open_game()
   saved_days = days.map(day => {
     (west, east) = day.cut(' ')
     json.fill(`{"west": ?, "east": ?}`, west, east else "")
   })
 
-  tab.store(
-    :local,
-    storage_key,
-    `{"trips": {"waypoints": {"days": [` + saved_days.join(",") + "]}}}",
-  )
+  save = `{"course": "NAME", "trips": {"NAME": {"days": [DAYS]}}}`.replace("NAME", course.name)
+  tab.store(:local, storage_key, save.replace("DAYS", saved_days.join(",")))
   tab
 }
 

@@ -38,7 +38,8 @@ pub fn Logbook.keep(edit self, seen: Logbook, trip: Trip) -> Bool {
     identical(self, old self)
   }
 
-  // No journey is replaced but the one that the player was looking at, and no best score is lowered.
+  // No journey is replaced but the one that the player was looking at, and no best score is
+  // lowered.
   claim every course: Course {
     spec before = (old self).trip_on(course)
     (@trip_on(course) == before or (course == seen.course and before == seen.trip_on(course)))
