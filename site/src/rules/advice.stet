@@ -4,6 +4,7 @@ import ./draft { Draft }
 import ./flock { formations_of }
 import ./formation { Formation }
 import ./journey { Journey }
+import ./logbook { Trip }
 import ./route { Leg, Route }
 import ./search { Search }
 
@@ -109,5 +110,23 @@ pub proof fn advice_never_runs_out(way: Route, today: Journey, tomorrow: Journey
   claim if today.today() is some(weather)
       and tomorrow.flown == today.flown + [Leg { weather, formation }] {
     continues(way, tomorrow)
+  }
+}
+
+// The harm: a player flies what the old gander says, and he then can't see a way. A reload leaves
+// nothing but the save, so the next hint has to come from that alone.
+pub proof fn a_hinted_player_is_never_stranded(
+  trip: Trip,
+  today: Journey,
+  earlier: Route?,
+  tomorrow: Journey,
+) {
+  require not today.is_home() and not tomorrow.is_home() and tomorrow.route == today.route
+
+  claim if hint_for(today, earlier, 3) is some(given)
+      and today.today() is some(weather)
+      and tomorrow.flown == today.flown + [Leg { weather, formation: given.draft.formation }] {
+    spec saved = trip.recording(tomorrow)
+    hint_for(saved.resume(today.route), none, 1) is not none
   }
 }
