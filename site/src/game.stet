@@ -6,7 +6,6 @@ import ./rules/course { Course }
 import ./rules/draft { Draft, Slip }
 import ./rules/formation { Goose, Place, Side }
 import ./rules/logbook { Logbook, Trip }
-import ./rules/route { Route }
 import ./sky/scene { Scene }
 
 // Another tab may be flying the same journey, so what it saves begins a new day here too.
@@ -19,14 +18,13 @@ pub live trip = @logbook.value.trip_on(@course)
 live seed = @trip.seed
 live route = @course.route(@seed)
 pub live journey = @trip.resume(@route)
+live hinted_way = @trip.hinted_way(@route)
 
 pub var draft = Draft {}
 
 // A reply to the last key or click, such as a slip or a hint, which is shown until the next.
 var notice: Remark? = none
 
-// The way that the last hint came from, and how many hints there have been today.
-var hinted_way: Route? = none
 var hints_today = 0
 
 // Whether a hint has been asked for today, and no way home was found.
@@ -105,18 +103,19 @@ pub fn go_back_a_day() {
 }
 
 pub fn give_hint() {
-  if @journey.is_home() or not accept_help() { return }
+  if @journey.is_home() { return }
   @flight = none
   hint = advice.hint_for(@journey, @hinted_way, @hints_today + 1) else {
+    if not accept_help() { return }
     @is_lost = true
     @notice = Remark { text: "The old gander can't see a way home from here.", tone: :bad }
     return
   }
 
+  if not keep(@logbook.value, @trip.after_hint(hint.way)) { return }
   @hints_today += 1
   @draft = hint.draft
   @notice = hint.remark
-  @hinted_way = hint.way
 }
 
 pub fn find_the_wrong_turn() {

@@ -4,7 +4,7 @@ import ./draft { Draft }
 import ./flock { formations_of }
 import ./formation { Formation }
 import ./journey { Journey }
-import ./logbook { Trip }
+import ./logbook { Trip, a_recorded_journey_is_resumed_exactly, are_words_of }
 import ./route { Leg, Route }
 import ./search { Search }
 
@@ -42,7 +42,7 @@ fn search_with(words: [Text], journey: Journey) -> Route? {
   Route.checked(journey.route.flock, try search.way_home(journey.route.flock, journey.flown, ahead))
 }
 
-// `draft` is what the player is shown, and `way` is to be passed back with the next request.
+// `draft` is what the player is shown, and `way` is to be saved, and passed back for the next hint.
 pub data Hint { way: Route, draft: Draft, remark: Remark }
 
 // Today's hints are numbered from 1. Returns none if no way home is found.
@@ -113,6 +113,24 @@ pub proof fn advice_never_runs_out(way: Route, today: Journey, tomorrow: Journey
   }
 }
 
+// A way that has been saved is read back as the same way.
+proof fn a_hinted_way_reads_back(saved: Trip, way: Route, journey: Journey) {
+  require continues(way, journey) and are_words_of(saved.hinted_days, way.known_way)
+  claim saved.hinted_way(journey.route) == way
+
+  spec hinted = Trip { days: saved.hinted_days }.resume(journey.route)
+  prove every day in 0..hinted.flown.size {
+    hinted.flown[day].formation == way.known_way[day].formation
+  }
+
+  prove every day in 0..hinted.flown.size { hinted.flown[day] == way.known_way[day] }
+  prove hinted.flown == way.known_way[..hinted.flown.size]
+  prove continues(way, hinted)
+  if not hinted.is_home() { advice_can_be_flown(way, hinted) }
+  prove hinted.is_home()
+  prove hinted.flown == way.known_way
+}
+
 // The harm: a player flies what the old gander says, and he then can't see a way. A reload leaves
 // nothing but the save, so the next hint has to come from that alone.
 pub proof fn a_hinted_player_is_never_stranded(
@@ -123,10 +141,16 @@ pub proof fn a_hinted_player_is_never_stranded(
 ) {
   require not today.is_home() and not tomorrow.is_home() and tomorrow.route == today.route
 
-  claim if hint_for(today, earlier, 3) is some(given)
+  claim if hint_for(today, earlier, 3) returns some(given)
       and today.today() is some(weather)
-      and tomorrow.flown == today.flown + [Leg { weather, formation: given.draft.formation }] {
-    spec saved = trip.recording(tomorrow)
-    hint_for(saved.resume(today.route), none, 1) is not none
+      and tomorrow.flown == today.flown + [Leg { weather, formation: given.draft.formation }]
+      and trip.after_hint(given.way).recording(tomorrow) returns saved
+      and hint_for(saved.resume(today.route), saved.hinted_way(today.route), 1) returns next {
+    next is not none
   }
+
+  given = hint_for(today, earlier, 3) else return
+  advice_never_runs_out(given.way, today, tomorrow)
+  a_recorded_journey_is_resumed_exactly(trip.after_hint(given.way), tomorrow)
+  a_hinted_way_reads_back(trip.after_hint(given.way).recording(tomorrow), given.way, today)
 }

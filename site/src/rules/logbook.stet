@@ -17,6 +17,8 @@ pub data Trip is Json {
   days: List<Words> = [],
   was_helped: Bool = false,
   best: Feathers = 0,
+  // Every day of the way that the last hint came from, since the search may not find it again.
+  hinted_days: List<Words> = [],
 }
 
 // `trips` is keyed by the course's name. It's private, so that only `keep` can replace a trip.
@@ -56,6 +58,10 @@ pub spec fn are_words_of(days: [Words], legs: [Leg]) -> Bool {
     and every day, leg in legs { leg.formation.spells(days[day].west, days[day].east) }
 }
 
+fn words_of(legs: [Leg]) -> List<Words> {
+  legs.map(leg => Words { west: leg.formation.word(:west), east: leg.formation.word(:east) })
+}
+
 // Stops at the first day that can't be flown, as after a word has been dropped from the lists.
 pub fn Trip.resume(self, route: Route) -> Journey {
   claim identical(result.route, route)
@@ -80,14 +86,10 @@ pub fn Trip.resume(self, route: Route) -> Journey {
 
 pub fn Trip.recording(self, journey: Journey) -> Trip {
   claim are_words_of(result.days, journey.flown)
-  claim result.seed == @seed and result.was_helped == @was_helped and result.best >= @best
+  claim result == Trip { ..self, days: result.days, best: result.best } and result.best >= @best
 
-  days = journey.flown.map(leg => Words {
-    west: leg.formation.word(:west),
-    east: leg.formation.word(:east),
-  })
-
-  Trip { ..self, days, best: max(@best, Score(journey, @was_helped).feathers()) }
+  best = max(@best, Score(journey, @was_helped).feathers())
+  Trip { ..self, days: words_of(journey.flown), best }
 }
 
 // Saving loses nothing: a journey that's recorded and then resumed on its route is the same one.
@@ -100,7 +102,8 @@ pub fn Trip.after_flying(self, route: Route, formation: Formation) -> Trip {
   spec before = @resume(route)
   claim succeeds == (before.refusal(formation) is none)
   claim if succeeds {
-    result.seed == @seed and result.resume(route).flown.size == before.flown.size + 1
+    result == Trip { ..self, days: result.days, best: result.best }
+      and result.resume(route).flown.size == before.flown.size + 1
   }
 
   claim if succeeds {
@@ -113,6 +116,20 @@ pub fn Trip.after_flying(self, route: Route, formation: Formation) -> Trip {
   journey.fly(formation)
   proof a_recorded_journey_is_resumed_exactly(self, journey)
   @recording(journey)
+}
+
+// What's saved once a hint has been given from this way.
+pub fn Trip.after_hint(self, way: Route) -> Trip {
+  claim result == Trip { ..self, was_helped: true, hinted_days: result.hinted_days }
+  claim are_words_of(result.hinted_days, way.known_way)
+
+  Trip { ..self, was_helped: true, hinted_days: words_of(way.known_way) }
+}
+
+// The hinted days are flown again, as the player's are, and count only if they get home.
+pub fn Trip.hinted_way(self, route: Route) -> Route? {
+  hinted = Trip { days: @hinted_days }.resume(route)
+  if hinted.is_home() { Route.checked(route.flock, hinted.flown) } else { none }
 }
 
 // Storage keeps the logbook as JSON.

@@ -16,6 +16,17 @@ test "a damaged day ends the journey there" (west: Text, east: Text) {
   expect Trip { days }.resume(ten_day_route()).flown == ten_legs()[..2]
 }
 
+test "a hinted way is read back only if all of it can be flown, and starting over forgets it" {
+  route = ten_day_route()
+  hinted = Trip {}.after_hint(route)
+  expect hinted.hinted_way(route) == route and hinted.restarted(1) == Trip {}
+  expect Trip {}.hinted_way(route) is none
+  expect Trip { hinted_days: known_days()[..9] }.hinted_way(route) is none
+
+  // S can't lead on each of the first two days.
+  expect Trip { hinted_days: List.filled(10, known_days()[0]) }.hinted_way(route) is none
+}
+
 test "feathers are for getting home, for needing no help, and for matching the known way" {
   home = Trip { days: known_days() }.resume(ten_day_route())
   expect Score(home, false) == Score { is_home: true, was_helped: false, energy: 101, target: 101 }
