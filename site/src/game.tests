@@ -143,6 +143,13 @@ test "a save that has been tampered with is flown only as far as the rules allow
   expect day(tab) == "Day 1 of 10"
 }
 
+test "a flock whose save is cut short isn't listed as home" {
+  tab = open_after(List.filled(10, "WASP WIN"))
+  expect day(tab) == "Day 3 of 10"
+  tab.click("Flocks")
+  expect tab.texts(css(".course .standing"))[0] == "On day 3"
+}
+
 test "the game goes on when nothing can be saved" {
   tab = open_game()
   tab.set_storage_full(true)
