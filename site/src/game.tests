@@ -150,6 +150,22 @@ test "a flock whose save is cut short isn't listed as home" {
   expect tab.texts(css(".course .standing"))[0] == "On day 3"
 }
 
+test "however many of a save's days can be flown, Flocks lists the day that it opens on" {
+  set_time_limit(120s)
+  sound_days = each(0, 1, 9, 10)
+  unflyable_days = each(0, 1, 10)
+  tab = open_after(known_way[..sound_days] + List.filled(unflyable_days, "WSAP WIN"))
+  (heading, standing) = match sound_days {
+    0 => ("Day 1 of 10", "Not started")
+    10 => ("Home", "Home")
+    else => ("Day {sound_days + 1} of 10", "On day {sound_days + 1}")
+  }
+
+  expect day(tab) == heading
+  tab.click("Flocks")
+  expect tab.texts(css(".course .standing"))[0] == standing
+}
+
 test "the game goes on when nothing can be saved" {
   tab = open_game()
   tab.set_storage_full(true)
