@@ -58,7 +58,10 @@ pub view Flocks(on.close) {
 
 view CourseCard(course: Course, on.choose) {
   live trip = game.logbook.value.trip_on(course)
-  live flown = @trip.days.size
+
+  // A route takes a search, which a flock that hasn't set out can do without.
+  live flown =
+    if @trip.days.is_empty() { 0 } else { @trip.resume(course.route(@trip.seed)).flown.size }
 
   <button
     class="course plain"
@@ -69,7 +72,7 @@ view CourseCard(course: Course, on.choose) {
     <strong>{course.letters}</strong>
     <small>"{course.level}, {course.days} days"</small>
     <span class="standing">
-      if @flown >= course.days {
+      if @flown == course.days {
         "Home"
       } else if @flown > 0 {
         "On day {@flown + 1}"
