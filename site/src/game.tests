@@ -232,6 +232,11 @@ test "a flock that's lost or grounded is told so, and can go back to its wrong t
   expect remark(tab) == "The old gander can see a way home from day 6."
 }
 
+test "a grounded player is warned that finding the wrong turn costs a feather" {
+  tab = open_after(wasteful_days)
+  expect tab.attribute("Find the wrong turn", "data-tip") == "Costs a feather"
+}
+
 // In the last day's tailwind, SO and SAT come to −3, where the known way's words come to +5.
 test "a flock that lands more tired than the old gander's misses that feather" {
   tab = open_after(known_way[..9] + ["SO SAT"])
