@@ -237,6 +237,22 @@ test "a grounded player is warned that finding the wrong turn costs a feather" {
   expect tab.attribute("Find the wrong turn", "data-tip") == "Costs a feather"
 }
 
+test "a button under the words costs a feather exactly when it says so" {
+  set_time_limit(120s)
+  days = each(1, wasteful_days.size)
+  button = css(".builder .actions button:nth-child({each(1..=4)})")
+  tab = open_after(wasteful_days[..days])
+  expect tab.count(css(".builder .actions button")) == 4
+
+  // This enables the last button, whether or not the flock is grounded.
+  spell(tab, "on")
+  says_so = tab.attribute(button, "data-tip") == "Costs a feather"
+  tab.click(button)
+  tab.click("Word book")
+  has_paid = not tab.is_visible("Open the book")
+  expect has_paid == says_so
+}
+
 // In the last day's tailwind, SO and SAT come to −3, where the known way's words come to +5.
 test "a flock that lands more tired than the old gander's misses that feather" {
   tab = open_after(known_way[..9] + ["SO SAT"])
