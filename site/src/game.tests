@@ -232,11 +232,6 @@ test "a flock that's lost or grounded is told so, and can go back to its wrong t
   expect remark(tab) == "The old gander can see a way home from day 6."
 }
 
-test "a grounded player is warned that finding the wrong turn costs a feather" {
-  tab = open_after(wasteful_days)
-  expect tab.attribute("Find the wrong turn", "data-tip") == "Costs a feather"
-}
-
 test "a button under the words costs a feather exactly when it says so" {
   set_time_limit(120s)
   days = each(1, wasteful_days.size)

@@ -34,7 +34,9 @@ pub view Builder() {
       </button>
       <button on.click={game.clear()}>"Clear"</button>
       if game.is_stuck {
-        <button on.click={game.find_the_wrong_turn()}>"Find the wrong turn"</button>
+        <button data-tip="Costs a feather" on.click={game.find_the_wrong_turn()}>
+          "Find the wrong turn"
+        </button>
       } else {
         <button data-tip="Costs a feather" on.click={game.give_hint()}>
           <Icon name={icons.lightbulb}/>"Hint"
