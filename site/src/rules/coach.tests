@@ -23,6 +23,7 @@ test "the coach follows the spelling of two words" {
   expect said(0, "WA") == "WA isn't a word yet."
   expect said(0, "WT") == "No word that these geese know begins WT."
   expect said(0, "WASP") == "WASP is a word. Make it longer, or start the next."
+  expect said(0, "POINTS") == "POINTS is a word. Start the next."
   expect said(0, "WASPW") == "Spell a word from W along the east arm."
   expect said(0, "WASPWIS") == "S has a place already. Only the leader is in both words."
   expect said(0, "POINTSA") == "That arm is full. A word has six letters at most."
