@@ -1,3 +1,4 @@
+import ./course { Course }
 import ./samples { ten_day_route, v }
 
 // What's said when these letters are typed, after some days of the sample route's known way.
@@ -29,6 +30,20 @@ test "the coach follows the spelling of two words" {
   expect said(0, "POINTSA") == "That arm is full. A word has six letters at most."
   expect said(0, "WASPWIN") == "Two good words. Ready to fly!"
   expect said(0, "WTWIN") == "No word that these geese know begins WT."
+}
+
+test "the coach suggests a longer word exactly when another goose can be typed" {
+  journey = Journey(each(Course.all).route(1))
+  for word in journey.route.flock.words {
+    draft = Draft { formation: v("{word} {word[..1]}") }
+    has_room = journey.route.flock.geese.any(goose => {
+      var longer = copy draft
+      longer.type_letter(goose) catch _ { return false }
+      longer.formation != draft.formation
+    })
+
+    expect remark_on(journey, draft).text.contains("longer") == has_room
+  }
 }
 
 test "a leader that won't do is pointed out before any word is spelled" {
