@@ -1,7 +1,7 @@
 // The sentence that tells the player how the V stands, and what to do next.
 import ./draft { Draft, Slip }
 import ./flock { Flock }
-import ./formation { Formation, Goose, Side, letter }
+import ./formation { Formation, Goose, Side, arm_length, letter }
 import ./journey { Journey, Refusal }
 
 pub type Tone = plain | good | bad
@@ -59,6 +59,9 @@ fn remark_on_words(flock: Flock, draft: Draft, leader: Goose) -> Remark {
   side = if is_done { draft.side.other() } else { draft.side }
   letters = draft.formation.word(side)
   match spelling(flock, letters) {
+    :blank if is_done and draft.formation.arm(draft.side).size == arm_length => Remark {
+      text: "{draft.formation.word(draft.side)} is a word. Start the next.",
+    }
     :blank if is_done => Remark {
       text: "{draft.formation.word(draft.side)} is a word. Make it longer, or start the next.",
     }
