@@ -60,8 +60,11 @@ view CourseCard(course: Course, on.choose) {
   live trip = game.logbook.value.trip_on(course)
 
   // A route takes a search, which a flock that hasn't set out can do without.
-  live flown =
-    if @trip.days.is_empty() { 0 } else { @trip.resume(course.route(@trip.seed)).flown.size }
+  live flown = if @trip.days.is_empty() {
+    0
+  } else {
+    @trip.resume(course.route(@trip.seed)).flown.size
+  }
 
   <button
     class="course plain"
