@@ -19,7 +19,11 @@ pub type Journey { pub readonly route: Route, pub readonly flown: List<Leg> }
     ends_well(@route.flock, @flown[..day + 1], @route.known_way.size)
   }
 
-pub fn Journey.new(take route: Route) -> Journey { Journey { route, flown: [] } }
+pub fn Journey.new(take route: Route) -> Journey {
+  claim every goose: Goose { result.energy(goose) == 10 }
+
+  Journey { route, flown: [] }
+}
 
 pub fn Journey.energy(self, goose: Goose) -> Int { energy_after(@flown, goose) }
 
@@ -107,6 +111,12 @@ pub proof fn no_goose_is_let_down(journey: Journey, goose: Goose) {
   require journey.route.flock.geese.has(goose)
   claim journey.energy(goose) > 0
   claim if journey.is_home() { journey.has_led(goose) }
+}
+
+// The other claims rely on these two, so this says what they mean without the rules' helpers.
+pub proof fn what_counts_as_leading_and_as_home(journey: Journey, goose: Goose) {
+  claim journey.has_led(goose) == any leg in journey.flown { leg.formation.leader == goose }
+  claim journey.is_home() == (journey.flown.size == journey.route.known_way.size)
 }
 
 // Each day that's been flown was two of the flock's words, spelled by its own geese.

@@ -86,7 +86,14 @@ pub fn Trip.resume(self, route: Route) -> Journey {
 
 pub fn Trip.recording(self, journey: Journey) -> Trip {
   claim are_words_of(result.days, journey.flown)
-  claim result == Trip { ..self, days: result.days, best: result.best } and result.best >= @best
+  claim result == Trip { ..self, days: result.days, best: result.best }
+
+  // There's a feather for getting home, one for taking no help, and one for matching the known way.
+  spec geese = journey.route.flock.geese
+  spec is_as_fresh = geese.sum(goose => journey.energy(goose))
+    >= geese.sum(goose => energy_after(journey.route.known_way, goose))
+  spec earned = [true, not @was_helped, is_as_fresh].count(is_met => is_met)
+  claim result.best == if journey.is_home() { max(@best, earned) } else { @best }
 
   best = max(@best, Score(journey, @was_helped).feathers())
   Trip { ..self, days: words_of(journey.flown), best }
@@ -102,7 +109,7 @@ pub fn Trip.after_flying(self, route: Route, formation: Formation) -> Trip {
   spec before = @resume(route)
   claim succeeds == (before.refusal(formation) is none)
   claim if succeeds {
-    result == Trip { ..self, days: result.days, best: result.best }
+    result == @recording(result.resume(route))
       and result.resume(route).flown.size == before.flown.size + 1
   }
 
