@@ -33,13 +33,16 @@ pub fn way_on(journey: Journey, earlier: Route?) -> Route? {
 
   flock = journey.route.flock
   way = try (search_with(flock.everyday_words, journey) else search_with(flock.words, journey))
-  if continues(way, journey) { way } else { none }
+  if not continues(way, journey) { panic("the search left the journey") }
+  way
 }
 
 fn search_with(words: [Text], journey: Journey) -> Route? {
   search = Search { formations: formations_of(words), width: search_width }
   ahead = journey.route.known_way[journey.flown.size..].map(leg => leg.weather)
-  Route.checked(journey.route.flock, try search.way_home(journey.route.flock, journey.flown, ahead))
+  legs = try search.way_home(journey.route.flock, journey.flown, ahead)
+  way = Route.checked(journey.route.flock, legs) else panic("the search broke a rule")
+  way
 }
 
 // `draft` is what the player is shown, and `way` is to be saved, and passed back for the next hint.

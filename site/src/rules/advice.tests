@@ -1,3 +1,4 @@
+import random
 import ./course { Course }
 import ./samples { ten_day_route, v, wasteful_days }
 
@@ -27,6 +28,20 @@ test "off the known way, following the advice leads home" (course: Course, first
   }
 
   expect journey.yet_to_lead().is_empty()
+}
+
+// This reaches the tired and hopeless days too, where a search is likeliest to break a rule.
+test "wherever a player strays to, there's a way on from the wrong turn" (
+  course: Course,
+  seed: Int,
+) {
+  var journey = Journey(course.route(seed)), rng = random.new(seed)
+  formations = formations_of(journey.route.flock.words)
+  for _ in 0..20 {
+    journey.fly(formations[rng.below(formations.size)]) catch _ { continue }
+  }
+
+  expect way_on(last_hopeful(journey, none), none) is not none
 }
 
 test "a wasted day leaves no way on, and going back finds the last day that had one" {
