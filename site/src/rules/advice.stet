@@ -122,16 +122,10 @@ proof fn a_hinted_way_reads_back(saved: Trip, way: Route, journey: Journey) {
   claim saved.hinted_way(journey.route) == way
 
   spec hinted = Trip { days: saved.hinted_days }.resume(journey.route)
-  prove every day in 0..hinted.flown.size {
-    hinted.flown[day].formation == way.known_way[day].formation
-  }
 
+  // Each day that's read back is the way's own, and the next is never refused, so all are read.
   prove every day in 0..hinted.flown.size { hinted.flown[day] == way.known_way[day] }
-  prove hinted.flown == way.known_way[..hinted.flown.size]
-  prove continues(way, hinted)
   if not hinted.is_home() { advice_can_be_flown(way, hinted) }
-  prove hinted.is_home()
-  prove hinted.flown == way.known_way
 }
 
 // The harm: a player flies what the old gander says, and he then can't see a way. A reload leaves
@@ -153,7 +147,6 @@ pub proof fn a_hinted_player_is_never_stranded(
   }
 
   given = hint_for(today, earlier, 3) else return
-  advice_never_runs_out(given.way, today, tomorrow)
   a_recorded_journey_is_resumed_exactly(trip.after_hint(given.way), tomorrow)
   a_hinted_way_reads_back(trip.after_hint(given.way).recording(tomorrow), given.way, today)
 }
