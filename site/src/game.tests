@@ -1,4 +1,4 @@
-import test_tabs { css, wait }
+import test_tabs { css, role, wait }
 import ./player {
   day, energies, fly, known_way, open_after, open_game, remark, spell, storage_key, words,
 }
@@ -70,6 +70,15 @@ test "starting over asks first, and only new weather changes the forecast" {
   tab.click("Flocks")
   tab.click("New weather")
   expect tab.texts(css(".forecast strong")) != forecast
+}
+
+test "starting over keeps weather that isn't the flock's first" {
+  tab = open_after([], seed: 2)
+  expect tab.texts(css(".forecast strong")) == ["Calm", "West wind", "Headwind", "West wind"]
+  tab.click("Flocks")
+  tab.click("Start over")
+  expect tab.count(role(:dialog)) == 0
+  expect tab.texts(css(".forecast strong")) == ["Calm", "West wind", "Headwind", "West wind"]
 }
 
 test "two tabs take turns at one journey" {
@@ -215,6 +224,34 @@ test "a player who flies the hinted V still gets a hint after a reload or anothe
 
   tab.click("Hint")
   expect day(tab) == "Day 6 of 10" and remark(tab).starts_with("The old gander would let ")
+}
+
+test "going back, by a day or to the wrong turn, keeps the days on the last hint's way" {
+  set_time_limit(120s)
+  button = each("Go back a day", "Find the wrong turn")
+  tab = open_after(narrow_days, course: :nightjars)
+  for _ in 0..3 { tab.click("Hint") }
+  expect words(tab) == "SH/STRAIN"
+  tab.click("Fly")
+  fly(tab, ["AIR AN"])
+  tab.click("Hint")
+  expect day(tab) == "Day 7 of 10"
+  expect remark(tab) == "The old gander can't see a way home from here."
+
+  tab.click(button)
+  expect day(tab) == "Day 6 of 10"
+  tab.click("Hint")
+  expect remark(tab).starts_with("The old gander would let ")
+}
+
+test "going back a day doesn't forget a hint" {
+  set_time_limit(120s)
+  tab = open_after(known_way[..9])
+  tab.click("Hint")
+  tab.click("Go back a day")
+  tab.click("Clear")
+  fly(tab, known_way[8..])
+  expect tab.is_visible("You had help this time") and tab.count(css(".arrival .met")) == 2
 }
 
 test "a flock that's lost or grounded is told so, and can go back to its wrong turn" {

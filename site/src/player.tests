@@ -20,14 +20,16 @@ pub fn open_game(is_touch: Bool = false, is_animated: Bool = false) -> BrowserTa
 pub const storage_key = "two-words-flying-south"
 
 // Opens the page as if these days had been flown on an earlier visit, which is quicker than typing.
-pub fn open_after(days: [Str], course: Course = :waypoints) -> BrowserTab {
+pub fn open_after(days: [Str], course: Course = :waypoints, seed: Int = 1) -> BrowserTab {
   tab = open_game()
   saved_days = days.map(day => {
     (west, east) = day.cut(' ')
     json.fill(`{"west": ?, "east": ?}`, west, east else "")
   })
 
-  save = `{"course": "NAME", "trips": {"NAME": {"days": [DAYS]}}}`.replace("NAME", course.name)
+  save = `{"course": "NAME", "trips": {"NAME": {"seed": SEED, "days": [DAYS]}}}`
+    .replace("NAME", course.name)
+    .replace("SEED", "{seed}")
   tab.store(:local, storage_key, save.replace("DAYS", saved_days.join(",")))
   tab
 }
