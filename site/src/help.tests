@@ -1,0 +1,72 @@
+// What counts as help, how long it lasts, and what the player is told of its cost.
+import test_tabs { BrowserTab, css }
+import ./player { fly, known_way, open_after, open_game }
+
+with test_tabs
+
+// This lands with 62 energy, where the old gander has 70.
+fn open_after_a_tired_landing() -> BrowserTab { open_after(known_way[..9] + ["SO SAT"]) }
+
+fn land_again_as_the_old_gander(tab: BrowserTab) {
+  tab.click("Go back a day")
+  tab.click("Clear")
+  fly(tab, known_way[9..])
+  expect tab.is_visible("Your flock has 70 energy, and his had 70")
+}
+
+fn feathers(tab: BrowserTab) -> Int { tab.count(css(".arrival .earned")) }
+
+fn best(tab: BrowserTab) -> Int {
+  tab.click("Flocks")
+  earned = tab.count(css("#course-waypoints .earned"))
+  tab.click("Close")
+  earned
+}
+
+test "a look at the old gander's words or the book spares this landing, and counts for the next" {
+  set_time_limit(120s)
+  (sheet, button) = each(("Flight log", "Show his words"), ("Word book", "Open the book"))
+  tab = open_after_a_tired_landing()
+  tab.click(sheet)
+  expect tab.has_text(css("dialog"), "later landings in this weather will count as helped")
+  expect tab.count(css("dd")) == 0 and not tab.has_text(css("dialog"), "STONY")
+  tab.click(button)
+  if sheet == "Flight log" {
+    expect tab.texts(css("td"))[45..] == ["10", "Tailwind", "SO · SAT", "62", "STONY · SWAP"]
+  } else {
+    expect tab.has_text(css("dd"), "WASP")
+  }
+
+  tab.click("Close")
+  expect tab.is_visible("You needed no hints") and feathers(tab) == 2
+  tab.reload()
+  expect tab.is_visible("You needed no hints") and feathers(tab) == 2
+
+  land_again_as_the_old_gander(tab)
+  expect tab.is_visible("You had help this time") and feathers(tab) == 2 and best(tab) == 2
+}
+
+test "going back from home without looking is free" {
+  set_time_limit(120s)
+  tab = open_after_a_tired_landing()
+  tab.click("Flight log")
+  expect tab.texts(css("td"))[36..] == ["10", "Tailwind", "SO · SAT", "62"]
+  for target in ["Close", "Word book", "Close"] { tab.click(target) }
+  land_again_as_the_old_gander(tab)
+  expect tab.is_visible("You needed no hints") and feathers(tab) == 3 and best(tab) == 3
+}
+
+test "a hint outlasts Start over, and New weather clears it" {
+  set_time_limit(3m)
+  tab = open_game()
+  for target in ["Hint", "Flocks", "Start over"] { tab.click(target) }
+  tab.reload()
+  fly(tab, known_way)
+  expect tab.is_visible("You had help this time") and feathers(tab) == 2
+
+  for target in ["Flocks", css("dialog button", text: "New weather"), "Word book"] {
+    tab.click(target)
+  }
+
+  expect tab.is_visible("Open the book") and tab.count(css("dd")) == 0
+}
