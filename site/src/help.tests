@@ -1,6 +1,6 @@
 // What counts as help, how long it lasts, and what the player is told of its cost.
 import test_tabs { BrowserTab, css }
-import ./player { fly, known_way, open_after, open_game }
+import ./player { fly, known_way, open_after, open_game, storage_key }
 
 with test_tabs
 
@@ -69,4 +69,26 @@ test "a hint outlasts Start over, and New weather clears it" {
   }
 
   expect tab.is_visible("Open the book") and tab.count(css("dd")) == 0
+}
+
+// The player has flown neither of the old gander's last two words.
+test "under way or at home, the dialogs give words away exactly when help has been saved" {
+  set_time_limit(3m)
+  is_home = each(false, true)
+  tab = if is_home { open_after_a_tired_landing() } else { open_after(known_way[..9]) }
+  for is_helped in [false, true] {
+    if is_helped {
+      for target in ["Word book", "Open the book", "Close"] { tab.click(target) }
+    }
+
+    expect (tab.stored(:local, storage_key) else "").contains(`"was_helped":true`) == is_helped
+    for index, sheet in tab.texts(css("#game > header button")) {
+      tab.click(css("#game > header button:nth-of-type({index + 1})"))
+      gives_words = tab.count(css("dialog [role=tabpanel]")) > 0
+        or ["STONY", "SWAP"].any(word => tab.has_text(css("body"), word))
+      has_words = sheet == "Word book" or (sheet == "Flight log" and is_home)
+      expect gives_words == (is_helped and has_words)
+      tab.click("Close")
+    }
+  }
 }

@@ -48,6 +48,12 @@ pub fn Logbook.keep(edit self, seen: Logbook, trip: Trip) -> Bool {
       and @trip_on(course).best >= before.best
   }
 
+  // Whatever is saved, help isn't forgotten while the weather stays the same.
+  claim every course: Course {
+    spec before = (old self).trip_on(course)
+    if before.was_helped and @trip_on(course).seed == before.seed { @trip_on(course).was_helped }
+  }
+
   if self != seen { return false }
   @trips[@course.name] = Trip { ..trip, best: max(trip.best, @trip_on(@course).best) }
   true
