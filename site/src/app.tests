@@ -112,9 +112,10 @@ test "the log has each day flown, and keeps the known way secret until the flock
   expect tab.texts(css("td")) == ["1", "Thermals", "ATOP · ANY", "94"]
 }
 
-test "at home, the log has the known way beside the player's" {
+test "at home, the log can show the known way beside the player's" {
   tab = open_after(["ATOP ANY"] + known_way[1..])
   tab.click("Flight log")
+  tab.click("Show his words")
   expect tab.texts(css("td"))[..10] == [
     "1", "Thermals", "ATOP · ANY", "94", "ANY · ATOP", "2", "Tailwind", "IN · IOTA", "93",
     "IN · IOTA",

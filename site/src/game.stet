@@ -124,10 +124,8 @@ pub fn find_the_wrong_turn() {
   @notice = Remark { text: "The old gander can see a way home from day {@journey.flown.size + 1}." }
 }
 
-// Help that comes once the flock is home costs no feather. Returns false if `keep` does.
-pub fn accept_help() -> Bool {
-  @journey.is_home() or keep(@logbook.value, Trip { ..@trip, was_helped: true })
-}
+// Returns false if `keep` does.
+pub fn accept_help() -> Bool { keep(@logbook.value, @trip.after_help(@route)) }
 
 // The player may have been asked first, so `seen` is the logbook that the question was about.
 pub fn start_over(seen: Logbook) { restart(seen, @seed) }

@@ -35,7 +35,7 @@ pub view Help(on.close) {
     <p>
       "An old gander has flown every route, in this very weather, so there's always a way home from the first day. "
       "Going back a day is free. You earn a feather for getting home, one for needing no hints, and one for landing "
-      "with as much energy as he did."
+      "with as much energy as he did. Help counts until you choose new weather, even if you start over."
     </p>
     <details class="wide-only">
       <summary>"Keys"</summary>

@@ -1,4 +1,4 @@
-// The days that have been flown. Once the flock is home, the known way is shown beside them.
+// The days that have been flown. Once the flock is home, the known way can be shown beside them.
 import fields
 import extra/data_table
 import ../game
@@ -22,14 +22,14 @@ fn entries_of(journey: Journey) -> List<Entry> {
 
 fn both_words(formation: Formation) -> Text { "{formation.word(:west)} · {formation.word(:east)}" }
 
-fn columns_for(is_home: Bool) -> List<data_table.Column> {
+fn columns_for(shows_known_way: Bool) -> List<data_table.Column> {
   var columns: List<data_table.Column> = [
     data_table.column("day", "Day", sortable: false, numeric: true),
     data_table.column("weather", "Weather", sortable: false),
     data_table.column("words", "Your words", sortable: false),
     data_table.column("energy", "Energy", sortable: false, numeric: true),
   ]
-  if is_home {
+  if shows_known_way {
     columns.push(data_table.column("known_words", "The old gander's", sortable: false))
   }
 
@@ -37,7 +37,7 @@ fn columns_for(is_home: Bool) -> List<data_table.Column> {
 }
 
 pub view Log(on.close) {
-  live columns = columns_for(game.journey.is_home())
+  live columns = columns_for(game.journey.is_home() and game.trip.was_helped)
   live table = data_table.table(entries_of(game.journey), entry => "{entry.day}", @columns)
 
   <Frame title="Flight log" on.close={on.close()}>
@@ -48,7 +48,14 @@ pub view Log(on.close) {
       cards={false}
     />
     if not game.journey.is_home() {
-      <p class="muted">"Get home, and you'll see here how the old gander flew this route."</p>
+      <p class="muted">"Get home, and you can see here how the old gander flew this route."</p>
+    } else if not game.trip.was_helped {
+      <p>
+        "If you look at how the old gander flew, this landing keeps its feathers, but later landings in this weather will count as helped."
+      </p>
+      <footer>
+        <button class="primary" on.click={_ = game.accept_help()}>"Show his words"</button>
+      </footer>
     }
   </Frame>
 }

@@ -6,11 +6,16 @@ import ./frame { Frame }
 
 pub view WordBook(on.close) {
   <Frame title="Word book" on.close={on.close()}>
-    if game.trip.was_helped or game.journey.is_home() {
+    if game.trip.was_helped {
       <Pages/>
     } else {
       <p>
-        "These geese know {game.flock.words.size} words, of two to six letters. Looking them up counts as a hint, and costs a feather."
+        "These geese know {game.flock.words.size} words, of two to six letters. "
+        if game.journey.is_home() {
+          "If you look them up, this landing keeps its feathers, but later landings in this weather will count as helped."
+        } else {
+          "Looking them up counts as a hint, and costs a feather."
+        }
       </p>
       <footer>
         <button class="primary" on.click={_ = game.accept_help()}>"Open the book"</button>

@@ -1,11 +1,10 @@
 // What's shown once the flock is home.
 import ../game
 import ../rules/course { Course }
-import ../rules/logbook { Score }
 import ./feathers { Feather }
 
 pub view Arrival() {
-  live score = Score(game.journey, game.trip.was_helped)
+  live score = game.trip.score(game.journey.route)
 
   <section class="arrival" aria-label="Result">
     <h2 role="status">"All nine are home"</h2>

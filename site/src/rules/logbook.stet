@@ -15,7 +15,10 @@ pub data Words is Json { west: Text, east: Text }
 pub data Trip is Json {
   seed: Int = 1,
   days: List<Words> = [],
+  // Whether any help has been taken in this weather.
   was_helped: Bool = false,
+  // Whether `days` got home before the first help was taken, so that it doesn't count against them.
+  landed_before_help: Bool = false,
   best: Feathers = 0,
   // Every day of the way that the last hint came from, since the search may not find it again.
   hinted_days: List<Words> = [],
@@ -34,10 +37,16 @@ pub fn Logbook.trip_on(self, course: Course) -> Trip { @trips.get(course.name) e
 pub fn Logbook.keep(edit self, seen: Logbook, trip: Trip) -> Bool {
   claim result == (old self == seen)
   claim @course == old @course
+  claim if not result { identical(self, old self) }
+
+  // The trip is saved as it's given, but for the best score and the help that it inherits.
+  spec replaced = seen.trip_on(seen.course)
   claim if result {
-    @trip_on(@course) == Trip { ..trip, best: max(trip.best, seen.trip_on(@course).best) }
-  } else {
-    identical(self, old self)
+    @trip_on(@course) == Trip {
+      ..trip,
+      was_helped: trip.was_helped or (replaced.was_helped and trip.seed == replaced.seed),
+      best: max(trip.best, replaced.best),
+    }
   }
 
   // No journey is replaced but the one that the player was looking at, and no best score is
@@ -55,7 +64,9 @@ pub fn Logbook.keep(edit self, seen: Logbook, trip: Trip) -> Bool {
   }
 
   if self != seen { return false }
-  @trips[@course.name] = Trip { ..trip, best: max(trip.best, @trip_on(@course).best) }
+  earlier = @trip_on(@course)
+  was_helped = trip.was_helped or (earlier.was_helped and trip.seed == earlier.seed)
+  @trips[@course.name] = Trip { ..trip, was_helped, best: max(trip.best, earlier.best) }
   true
 }
 
@@ -92,7 +103,7 @@ pub fn Trip.resume(self, route: Route) -> Journey {
 
 pub fn Trip.recording(self, journey: Journey) -> Trip {
   claim are_words_of(result.days, journey.flown)
-  claim result == Trip { ..self, days: result.days, best: result.best }
+  claim result == Trip { ..self, days: result.days, landed_before_help: false, best: result.best }
 
   // There's a feather for getting home, one for taking no help, and one for matching the known way.
   spec geese = journey.route.flock.geese
@@ -102,7 +113,7 @@ pub fn Trip.recording(self, journey: Journey) -> Trip {
   claim result.best == if journey.is_home() { max(@best, earned) } else { @best }
 
   best = max(@best, Score(journey, @was_helped).feathers())
-  Trip { ..self, days: words_of(journey.flown), best }
+  Trip { ..self, days: words_of(journey.flown), landed_before_help: false, best }
 }
 
 // Saving loses nothing: a journey that's recorded and then resumed on its route is the same one.
@@ -131,6 +142,26 @@ pub fn Trip.after_flying(self, route: Route, formation: Formation) -> Trip {
   @recording(journey)
 }
 
+// The harms: a landing after help is said to have found its own way, or one without is said not to.
+pub proof fn a_landing_counts_the_help_before_it(trip: Trip, route: Route, formation: Formation) {
+  claim if trip.after_flying(route, formation) returns flown {
+    flown.was_helped == trip.was_helped
+      and flown.score(route).was_helped == trip.was_helped
+      and (not trip.was_helped or flown.best <= max(trip.best, 2))
+  }
+}
+
+// What's saved once help has been taken.
+pub fn Trip.after_help(self, route: Route) -> Trip {
+  claim result == Trip { ..self, was_helped: true, landed_before_help: result.landed_before_help }
+
+  // A landing that has already been made keeps its result.
+  claim if @resume(route).is_home() { result.score(route) == @score(route) }
+
+  if @was_helped { return self }
+  Trip { ..self, was_helped: true, landed_before_help: @resume(route).is_home() }
+}
+
 // What's saved once a hint has been given from this way.
 pub fn Trip.after_hint(self, way: Route) -> Trip {
   claim result == Trip { ..self, was_helped: true, hinted_days: result.hinted_days }
@@ -150,7 +181,13 @@ pub proof fn a_logbook_reads_back(logbook: Logbook) {
   claim json.try_decode<Logbook>(json.encode(logbook)) == logbook
 }
 
+// If the seed is the same, `Logbook.keep` carries the help over.
 pub fn Trip.restarted(self, seed: Int) -> Trip { Trip { seed, best: @best } }
+
+// The result that's shown at home.
+pub fn Trip.score(self, route: Route) -> Score {
+  Score(@resume(route), @was_helped and not @landed_before_help)
+}
 
 // `target` is the energy that the known way comes home with.
 pub data Score { is_home: Bool, was_helped: Bool, energy: Int, target: Int }
