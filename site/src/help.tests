@@ -1,6 +1,7 @@
 // What counts as help, how long it lasts, and what the player is told of its cost.
-import test_tabs { BrowserTab, css }
-import ./player { fly, known_way, open_after, open_game, storage_key }
+import test_tabs { BrowserTab, css, role }
+import ./player { day, fly, known_way, open_after, open_game, storage_key }
+import ./rules/samples { wasteful_days }
 
 with test_tabs
 
@@ -91,4 +92,27 @@ test "under way or at home, the dialogs give words away exactly when help has be
       tab.click("Close")
     }
   }
+}
+
+fn word_book_asks(tab: BrowserTab) -> Bool {
+  tab.click("Word book")
+  asks = tab.is_visible("Open the book")
+  tab.click("Close")
+  asks
+}
+
+test "finding the wrong turn asks first, and Cancel changes nothing" {
+  set_time_limit(120s)
+  tab = open_after(wasteful_days)
+  saved = tab.stored(:local, storage_key)
+  tab.click("Find the wrong turn")
+  expect tab.is_visible("This counts as help, and the days from the wrong turn on will be lost.")
+  expect not tab.texts(css("dialog")).join("").bytes.any(byte => byte.is_digit())
+  tab.click("Cancel")
+  expect tab.stored(:local, storage_key) == saved
+  expect day(tab) == "Day 9 of 10" and word_book_asks(tab)
+
+  tab.click("Find the wrong turn")
+  tab.click("Go back")
+  expect day(tab) == "Day 6 of 10" and not word_book_asks(tab)
 }
