@@ -81,6 +81,21 @@ test "starting over keeps weather that isn't the flock's first" {
   expect tab.texts(css(".forecast strong")) == ["Calm", "West wind", "Headwind", "West wind"]
 }
 
+test "no button takes more than a day from a journey under way without a question" {
+  set_time_limit(3m)
+  (group, count) = each((".progress", 1), (".builder .actions", 4), ("dialog footer", 2))
+  position = each(1..=count)
+  tab = open_after(wasteful_days)
+
+  // This enables the last button under the words.
+  spell(tab, "on")
+  if group == "dialog footer" { tab.click("Flocks") }
+  expect tab.count(css("{group} button")) == count
+  tab.click(css("{group} button:nth-of-type({position})"))
+  tab.reload()
+  expect tab.count(css(".progress .flown")) >= wasteful_days.size - 1
+}
+
 test "two tabs take turns at one journey" {
   set_time_limit(120s)
   (first, second) = (open_game(), open_game())
