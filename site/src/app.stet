@@ -19,7 +19,7 @@ import ./sky/sky { Sky }
 with Lettering = CanvasLettering {}
 
 // The days that this drops are gone for good, so every way to it has to ask.
-claim before game.find_the_wrong_turn() { dialog.confirm returned true }
+claim before game.find_the_wrong_turn(_) { dialog.confirm returned true }
 
 type Sheet = flocks | log | word_book | help
 

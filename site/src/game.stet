@@ -118,8 +118,9 @@ pub fn give_hint() {
   @notice = hint.remark
 }
 
-pub fn find_the_wrong_turn() {
-  if not accept_help() { return }
+// The player has been asked first, so `seen` is the logbook that the question was about.
+pub fn find_the_wrong_turn(seen: Logbook) {
+  if not keep(seen, @trip.after_help(@route)) { return }
   if not go_on_from(@trip.recording(advice.last_hopeful(@journey, @hinted_way))) { return }
   @notice = Remark { text: "The old gander can see a way home from day {@journey.flown.size + 1}." }
 }

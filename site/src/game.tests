@@ -128,7 +128,7 @@ test "a tab that has missed a change of flock says so, gives no free hint, and c
 
 // These are the clicks of everything that saves a journey.
 const saving_clicks: [Str] = [
-  "Fly", "Hint", "Go back a day", "Find the wrong turn", "Word book, Open the book",
+  "Fly", "Hint", "Go back a day", "Find the wrong turn, Go back", "Word book, Open the book",
   "Flocks, Start over, Go back", "Flocks, New weather, Go back",
 ]
 
@@ -137,7 +137,7 @@ test "whatever is done in a tab that has missed a save, that save is kept, and t
   clicks = each(saving_clicks)
   tab = open_after(wasteful_days[..7])
   spell(tab, wasteful_days[7])
-  if clicks == "Find the wrong turn" { tab.press("enter") }
+  if clicks.starts_with("Find the wrong turn") { tab.press("enter") }
   tab.store(:local, storage_key, released_logbook, is_heard: false)
   for target in clicks.split_text(", ") { tab.click(target) }
   expect day(tab) == "Home"
@@ -157,6 +157,17 @@ test "agreeing to start one flock over doesn't erase the flock that another tab 
   other.click(css("#course-snowflake"))
   tab.click("Go back")
   expect day(other) == "Home"
+}
+
+test "agreeing to find the wrong turn does nothing to a game that another tab has since changed" {
+  set_time_limit(120s)
+  tab = open_after(wasteful_days)
+  tab.click("Find the wrong turn")
+  tab.store(:local, storage_key, `{"course": "snowflake"}`)
+  tab.click("Go back")
+  expect remark(tab) == "Another tab has changed the game, so that wasn't done."
+  tab.click("Word book")
+  expect tab.is_visible("Open the book")
 }
 
 test "a save that has been tampered with is flown only as far as the rules allow" {
@@ -243,7 +254,7 @@ test "a player who flies the hinted V still gets a hint after a reload or anothe
 
 test "going back, by a day or to the wrong turn, keeps the days on the last hint's way" {
   set_time_limit(120s)
-  button = each("Go back a day", "Find the wrong turn")
+  clicks = each("Go back a day", "Find the wrong turn, Go back")
   tab = open_after(narrow_days, course: :nightjars)
   for _ in 0..3 { tab.click("Hint") }
   expect words(tab) == "SH/STRAIN"
@@ -253,7 +264,7 @@ test "going back, by a day or to the wrong turn, keeps the days on the last hint
   expect day(tab) == "Day 7 of 10"
   expect remark(tab) == "The old gander can't see a way home from here."
 
-  tab.click(button)
+  for target in clicks.split_text(", ") { tab.click(target) }
   expect day(tab) == "Day 6 of 10"
   tab.click("Hint")
   expect remark(tab).starts_with("The old gander would let ")
@@ -280,6 +291,7 @@ test "a flock that's lost or grounded is told so, and can go back to its wrong t
   fly(tab, wasteful_days[7..])
   expect remark(tab) == "The flock is grounded. No two words can carry all nine today."
   tab.click("Find the wrong turn")
+  tab.click("Go back")
   expect day(tab) == "Day 6 of 10" and tab.is_visible("Hint")
   expect remark(tab) == "The old gander can see a way home from day 6."
 }
@@ -295,6 +307,7 @@ test "a button under the words costs a feather exactly when it says so" {
   spell(tab, "on")
   says_so = tab.attribute(button, "data-tip") == "Costs a feather"
   tab.click(button)
+  if tab.is_visible("Go back to the wrong turn?") { tab.click("Go back") }
   tab.click("Word book")
   has_paid = not tab.is_visible("Open the book")
   expect has_paid == says_so

@@ -1,5 +1,6 @@
 // The controls for putting a V together and flying it. They do all that the canvas does.
 import icons { Icon }
+import widgets/dialog
 import ../game
 import ../rules/formation { Side, letter }
 import ../sky/scene { Member, signed }
@@ -34,7 +35,7 @@ pub view Builder() {
       </button>
       <button on.click={game.clear()}>"Clear"</button>
       if game.is_stuck {
-        <button data-tip="Costs a feather" on.click={game.find_the_wrong_turn()}>
+        <button data-tip="Costs a feather" on.click={await offer_the_wrong_turn()}>
           "Find the wrong turn"
         </button>
       } else {
@@ -51,6 +52,18 @@ pub view Builder() {
       </button>
     </div>
   </div>
+}
+
+// Naming the day would give the help away for nothing.
+fn offer_the_wrong_turn() {
+  seen = copy game.logbook.value
+  is_agreed = await dialog.confirm(
+    "Go back to the wrong turn?",
+    detail: "This counts as help, and the days from the wrong turn on will be lost.",
+    accept: "Go back",
+  )
+
+  if is_agreed { game.find_the_wrong_turn(seen) }
 }
 
 view Word(side: Side) {
