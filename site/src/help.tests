@@ -116,3 +116,15 @@ test "finding the wrong turn asks first, and Cancel changes nothing" {
   tab.click("Go back")
   expect day(tab) == "Day 6 of 10" and not word_book_asks(tab)
 }
+
+test "on a touch screen, Hint shows its cost until that's paid, and again in new weather" {
+  set_time_limit(120s)
+  tab = open_game(is_touch: true)
+  expect tab.is_visible("Costs a feather")
+  tab.tap("Hint")
+  expect not tab.is_visible("Costs a feather")
+  for target in ["Flocks", "Start over"] { tab.tap(target) }
+  expect not tab.is_visible("Costs a feather")
+  for target in ["Flocks", "New weather"] { tab.tap(target) }
+  expect tab.is_visible("Costs a feather")
+}
