@@ -296,20 +296,24 @@ test "a flock that's lost or grounded is told so, and can go back to its wrong t
   expect remark(tab) == "The old gander can see a way home from day 6."
 }
 
-test "a button under the words costs a feather exactly when it says so" {
-  set_time_limit(120s)
+test "a button under the words costs a feather exactly when it says so, with no hovering" {
+  set_time_limit(4m)
   days = each(1, wasteful_days.size)
+  was_helped = each(false, true)
   button = css(".builder .actions button:nth-child({each(1..=4)})")
   tab = open_after(wasteful_days[..days])
   expect tab.count(css(".builder .actions button")) == 4
+  if was_helped {
+    for target in ["Word book", "Open the book", "Close"] { tab.click(target) }
+  }
 
   // This enables the last button, whether or not the flock is grounded.
   spell(tab, "on")
-  says_so = tab.attribute(button, "data-tip") == "Costs a feather"
+  says_so = tab.has_text(button, "Costs a feather")
   tab.click(button)
   if tab.is_visible("Go back to the wrong turn?") { tab.click("Go back") }
   tab.click("Word book")
-  has_paid = not tab.is_visible("Open the book")
+  has_paid = not was_helped and not tab.is_visible("Open the book")
   expect has_paid == says_so
 }
 
