@@ -74,6 +74,9 @@
 .actions { display: flex; gap: 8px }
 .actions button { height: 46px; min-width: 46px }
 .actions .primary { flex: 1; font-size: 1.05rem }
+.help { flex-direction: column; gap: 0; padding-block: 0; line-height: 1.2 }
+.help span { display: flex; align-items: center; gap: 6px }
+.help small { color: inherit; font-size: 0.7rem; font-weight: 400 }
 
 /* A tall window has room for bigger keys, set out as the stragglers are. */
 @media (min-width: 861px) and (min-height: 720px) {

@@ -35,13 +35,9 @@ pub view Builder() {
       </button>
       <button on.click={game.clear()}>"Clear"</button>
       if game.is_stuck {
-        <button data-tip="Costs a feather" on.click={await offer_the_wrong_turn()}>
-          "Find the wrong turn"
-        </button>
+        <HelpButton label="Find the wrong turn" on.click={await offer_the_wrong_turn()}/>
       } else {
-        <button data-tip="Costs a feather" on.click={game.give_hint()}>
-          <Icon name={icons.lightbulb}/>"Hint"
-        </button>
+        <HelpButton label="Hint" icon={icons.lightbulb} on.click={game.give_hint()}/>
       }
       <button
         class="primary"
@@ -52,6 +48,17 @@ pub view Builder() {
       </button>
     </div>
   </div>
+}
+
+// It shows its cost until that feather has been spent.
+view HelpButton(label: Str, icon: icons.Drawing? = none, ...button) {
+  <button class="help" aria-label={label} aria-describedby="help-cost" ...>
+    <span>
+      if icon is some(drawing) { <Icon name={drawing}/> }
+      {label}
+    </span>
+    <small id="help-cost">if not game.trip.was_helped { "Costs a feather" }</small>
+  </button>
 }
 
 // Naming the day would give the help away for nothing.
