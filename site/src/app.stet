@@ -26,7 +26,7 @@ type Sheet = flocks | log | word_book | help
 var sheet: Sheet? = none
 
 view Page() {
-  <main id="game" tabindex="-1" on.keydown={keys.press(event)}>
+  <main id="game" tabindex="-1" on.keydown={keys.press(event)} on.mount={keys.watch_clicks()}>
     <header>
       <h1>"Two Words Flying South"</h1>
       <SheetButton label="Flocks" icon={icons.bird} opens={:flocks}/>
@@ -35,8 +35,7 @@ view Page() {
       <SheetButton label="How to play" icon={icons.circle_question_mark} opens={:help}/>
     </header>
 
-    // After a click, Enter should fly the flock, and not press the same button again.
-    <div class="play" role="presentation" on.click={if event.click_count > 0 { keys.take_focus() }}>
+    <div class="play">
       <Progress/>
       <Sky/>
       if game.journey.is_home() {

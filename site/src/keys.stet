@@ -1,4 +1,5 @@
 // Playing from the keyboard.
+import browser
 import widgets/shortcuts { Command }
 import ./game
 import ./rules/formation { Goose }
@@ -33,8 +34,28 @@ pub fn press(event: KeyEvent) {
   if key == :erase or not event.repeat { run(key) }
 }
 
-// Moves the focus off whichever button has it, so that Enter and Space play the game.
-pub fn take_focus() { Window.focus("game") }
+// After a click, Enter and Space should play the game, and not press a button. A dialog keeps its
+// clicks from bubbling, so they're captured. A click that a key made has no `detail`.
+pub fn watch_clicks() {
+  document.on_click(event => if event.detail > 0 { follow_click() }, capture: true)
+}
+
+// The focus is taken before the click can open a dialog, and again in case it closed one, which
+// hands the focus back to its button.
+action follow_click() {
+  restart if running
+
+  take_focus()
+
+  // The click's own handlers haven't run yet.
+  await sleep(0ms)
+  await next_draw()
+  take_focus()
+}
+
+// `Window.focus` won't do, since it waits for a dialog to open, and gives up once one has closed.
+// While a dialog is open, this does nothing.
+fn take_focus() { document.element("main#game").focus(prevent_scroll: true) }
 
 fn typed_goose(event: KeyEvent) -> Goose? {
   if event.key.size != 1 or event.ctrl or event.meta or event.alt { return none }

@@ -41,6 +41,7 @@ test "however a dialog was opened, the keys play the game once the mouse has clo
   is_opened_by_key = each(false, true)
   tab = open_after(wasteful_days)
   grounded = tab.stored(:local, storage_key)
+  var failed_ways = List<Text>()
   for way in ways_through_dialogs {
     tab.store(:local, storage_key, grounded)
     steps = way.split_text(", ").list()
@@ -53,8 +54,11 @@ test "however a dialog was opened, the keys play the game once the mouse has clo
       }
     }
 
-    expect (way, space_changes_arm(tab)) == (way, true)
+    if not space_changes_arm(tab) { failed_ways.push(way) }
+    if tab.count(role(:dialog)) > 0 { tab.press("escape") }
   }
+
+  expect failed_ways == []
 }
 
 test "a button that's reached by Tab takes Enter and Space, and one that's clicked doesn't" {
