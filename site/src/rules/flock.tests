@@ -26,6 +26,20 @@ test "both arms must be built-in words, spelled by this flock" {
   expect not waypoints().can_form(Formation())
 }
 
+test "ordinary words that players have tried are accepted" {
+  (course, word) = each(
+    (Course.waypoints, "POINTY"),
+    (Course.waypoints, "WINO"),
+    (Course.waypoints, "WINOS"),
+    (Course.lakefront, "TALKER"),
+    (Course.wayfinder, "WAIF"),
+    (Course.wayfinder, "DEFRAY"),
+    (Course.dragonfly, "FONDLY"),
+  )
+
+  expect course.flock().words.has(word)
+}
+
 fn words_in(text: Str) -> List<Text> {
   text.replace("\n", " ").trim().split(' ').list().map(word => copy word)
 }
