@@ -53,6 +53,40 @@ test "each course's flock knows just the built-in words that its letters spell" 
   expect course.flock().words == (everyday + rare).sorted()
 }
 
+// Each of these has been read, and judged not to be an ordinary word.
+const odd_forms: Str = """
+  ADORNY AIREDY ALONES ALONGY ANEWS ANEWY ARIDY ATOPS AWEDY AWOKES DARNLY DARNY DAWNER DAWNY DEAFY
+  DEANY DINERY DRAGLY DRAGY DRAINY DRAWNY DRAWY DREWY DWARFY EARNY FANGLY FANGY FAREDY FAWNY FEARY
+  FENDY FIENDY FINDY FINEDY FIREDY FLAGY FLAKS FLANER FLANY FLATER FLEWS FLOGY FLOWNS FOALER FOALY
+  FOLDY FOLKER FONDY FONTER FORDLY FORDY FRIEDY FROGLY FROGY FRONDY GIRTS GLADY GLANDY GOADLY GOADY
+  GOALY GOLDY GOLFY GRANDY GROANY INFERY INTOS KNEWS KNOTER LANDY LOADY LOAFY LOANY LONES LONGY
+  NEARY NIGHS ORALY ORGANY PAINTY PAINY PAWNY PINTY PITYS PONYS POSTY RAIDY RANGLY RANGS REINY RINDY
+  ROADLY ROADY SAINTY SAWNY SNAPY SNIPY SOWNY SPANY SPATY SPAWNY SPITY SPOTY STAINY STOPY STOWY
+  SWANY SWAPY SWATY TAWNYS THANS TINYS TWINY WADERY WAFERY WAISTY WAITY WANDY WANEDY WANTY WARDY
+  WARNY WEAKS WEANY WEIRDY WIDENY WIDERY WINEDY WIREDY WOKENS WOKES WRENY
+  """
+
+// There's no dictionary to compare with, but the words that are easiest to overlook can be made.
+test "a regular form of an everyday word is accepted, unless it has been ruled out" {
+  var overlooked = Set<Text>()
+  for course in Course.all {
+    flock = course.flock()
+    for word in flock.everyday_words.filter(word => word.size >= 4 and not word.ends_with("S")) {
+      ends_in_vowel = "AEIOY".has(word[word.size - 1])
+      for ending in ["S", "Y", "LY", "ER", "ED"] {
+        if ends_in_vowel and ending != "S" { continue }
+        form = word + ending
+        can_be_spelled = Formation.spelling(form, form[..1]) is not none
+          and form.bytes.all(byte => course.letters.has(byte))
+        if can_be_spelled and not flock.words.has(form) { overlooked.add(form) }
+      }
+    }
+  }
+
+  for form in words_in(odd_forms) { _ = overlooked.swap_remove(form) }
+  expect overlooked.keys().sorted() == []
+}
+
 test "every built-in word fits an arm, and is listed once" {
   words = words_in(everyday_text + rare_text)
   expect Set.of(words).size == words.size
