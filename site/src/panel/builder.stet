@@ -57,7 +57,9 @@ view HelpButton(label: Str, icon: icons.Drawing? = none, ...button) {
       if icon is some(drawing) { <Icon name={drawing}/> }
       {label}
     </span>
-    <small id="help-cost">if not game.trip.was_helped { "Costs a feather" }</small>
+    <small id="help-cost">
+      if not game.trip.was_helped { "Costs a feather" }
+    </small>
   </button>
 }
 

@@ -51,3 +51,5 @@ WINE WINED WINERY WINEY WINS WIRE WIRED WIRY WISP WISPY WIST WIT WITS WOE WOES W
 WOLF WOLFS WON WONT WOT WREN WRY WYE WYND YA YANG YAP YAPS YARD YARE YARN YARNED YAW YAWED YAWN
 YAWNED YAWNER YAWNS YAWP YAWPS YAWS YE YEA YEAN YEAR YEARN YEN YER YEW YIN YIP YIPS YO YOGA YON YOND
 YOW
+AFRO ANKLET DANGLY DEFRAY FAERY FAIRED FETA FLAKER FOGY FONDLY FRAT GONAD LATKE OATEN OKRA PANTY
+PINY PIONS POINTY POSIT REIFY SANITY SATINY TALKER TOWNY WAIF WINO WINOS WINY WONK WONKS
