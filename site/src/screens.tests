@@ -1,6 +1,9 @@
 // A day has to be readable and playable on a small screen, without scrolling.
 import test_tabs { BoundingBox, BrowserTab, css }
-import ./player { energies, open_game, spell }
+import ./player { energies, measure, open_after, open_game, spell, storage_key }
+import ./rules/released { released_logbook }
+import ./rules/samples { wasteful_days }
+import ./sky/layout { places_in_the_v }
 
 with test_tabs
 
@@ -32,4 +35,81 @@ test "POINTY and PAWS can be seen and flown on a small phone, either way up" {
   expect cut_off == []
   tab.click("Fly")
   expect energies(tab) == "12 11 14 5 11 12 13 14 13"
+}
+
+// These are the situations that need the most room.
+type Situation =
+  | longest_remark
+  | long_word_in_a_crosswind
+  | grounded
+  | end_of_the_longest_route
+  | home
+
+fn open_at(situation: Situation, is_touch: Bool) -> BrowserTab {
+  days = match situation {
+    :long_word_in_a_crosswind => 3
+    :grounded => wasteful_days.size
+    else => 0
+  }
+
+  tab = open_after(wasteful_days[..days], is_touch: is_touch)
+  if situation is :end_of_the_longest_route | :home {
+    tab.store(
+      :local,
+      storage_key,
+      released_logbook.replace(`"course":"waypoints"`, `"course":"dragonfly"`),
+    )
+  }
+
+  match situation {
+    :long_word_in_a_crosswind => spell(tab, "pointy paws")
+    :grounded => spell(tab, "on")
+    :end_of_the_longest_route => tab.click("Go back a day")
+    :longest_remark | :home => {}
+  }
+
+  tab
+}
+
+// The parts that run off the screen, spill out of their boxes, or cover a place in the V.
+fn misfits(tab: BrowserTab, width: Int, height: Int) -> List<Text> {
+  parts: List<Text> = ["html", "h1", "h2", "button", "li", "canvas", "[role=status]"]
+  var found = parts.filter(part => {
+    tab.overflows_horizontally(css(part))
+      or not tab.bounding_boxes(css(part)).all(box => is_inside(box, width, height))
+  })
+
+  if not tab.is_visible(css(".reminder")) { return found }
+  (layout, sky) = (measure(tab), tab.bounding_box(css("canvas")))
+  (reach, reminder) = (layout.unit() * 0.25, tab.bounding_box(css(".reminder")))
+  for place in places_in_the_v() {
+    at = layout.spot(place, 0)
+    spot = BoundingBox {
+      x: sky.x + at.x - reach,
+      y: sky.y + at.y - reach,
+      width: reach * 2.0,
+      height: reach * 2.0,
+    }
+
+    if spot.overlaps(reminder) { found.push(".reminder") }
+  }
+
+  found
+}
+
+const screens: [(Int, Int)] = [
+  (320, 568), (320, 661), (360, 640), (390, 844), (768, 1024), (667, 375), (800, 380), (932, 441),
+  (1024, 621), (1280, 720),
+]
+
+test "in every situation, on every screen, by mouse or by touch, all of the game fits" {
+  set_time_limit(5m)
+  tab = open_at(each(Situation.all), each(false, true))
+  var found = List<Text>()
+  for (width, height) in screens {
+    tab.resize(width, height)
+    for part in misfits(tab, width, height) { found.push("{part} at {width}x{height}") }
+  }
+
+  expect found == []
 }

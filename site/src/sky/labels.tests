@@ -131,3 +131,17 @@ test "on every day of a journey, each goose ends with the energy that its tag ad
     }
   }
 }
+
+test "on a small phone, what's written on the canvas is clear of its top and bottom" {
+  set_time_limit(120s)
+  (width, height) = each((320, 568), (800, 380))
+  words = each("pointy paws", "paws pointy")
+  tab = open_game(is_touch: true)
+  tab.resize(width, height)
+  painting = painted_by_spelling(tab, words)
+  expect painting.labels.size == 2 + 9 * 3 + 3
+
+  // A tag is 15 pixels high.
+  cut_off = painting.labels.filter(label => not 8.0 <= label.at.y <= painting.layout.height - 7.0)
+  expect cut_off.map(label => copy label.text) == []
+}
