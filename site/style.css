@@ -51,8 +51,9 @@ h1 { margin: 0 auto 0 0; font-size: 1.45rem; font-style: italic; white-space: no
     "sky controls" 1fr / minmax(0, 1fr) 400px;
 }
 
-/* The canvas is taken out of the flow, or its own pixels would prop its box open. */
-.sky { grid-area: sky; position: relative; min-height: 260px }
+/* The canvas is taken out of the flow, or its own pixels would prop its box open. If it were any
+   shorter, the geese's tags would run into each other. */
+.sky { grid-area: sky; position: relative; min-height: 240px }
 .sky canvas { position: absolute; inset: 0; width: 100%; height: 100%; touch-action: none }
 .sky.over-goose { cursor: pointer }
 
@@ -61,10 +62,18 @@ h1 { margin: 0 auto 0 0; font-size: 1.45rem; font-style: italic; white-space: no
 .builder { grid-area: controls }
 
 @media (max-width: 860px) and (orientation: portrait), (max-width: 640px) {
-  h1 { font-size: 1.05rem }
+  h1 { font-size: 1.05rem; line-height: 1; white-space: normal }
   #game > header { min-height: 44px; gap: 0; padding: 0 4px 0 10px }
   .play { grid-template: "progress" auto "forecast" auto "sky" 1fr "controls" auto / minmax(0, 1fr) }
   :root { --gutter: 8px }
+}
+
+/* On the shortest screens, the controls are packed so that a day needs no scrolling. The panel's
+   own style sheets have the same query. */
+@media (max-width: 640px) and (max-height: 660px), (max-height: 500px) {
+  :root { --gutter: 8px }
+  #game > header { min-height: 40px }
+  #game > header button { height: 38px; min-height: 0 }
 }
 
 /* The word book's nine tabs share its width. */

@@ -20,7 +20,12 @@ pub fn open_game(is_touch: Bool = false, is_animated: Bool = false) -> BrowserTa
 pub const storage_key = "two-words-flying-south"
 
 // Opens the page as if these days had been flown on an earlier visit, which is quicker than typing.
-pub fn open_after(days: [Str], course: Course = :waypoints, seed: Int = 1, is_touch: Bool = false) -> BrowserTab {
+pub fn open_after(
+  days: [Str],
+  course: Course = :waypoints,
+  seed: Int = 1,
+  is_touch: Bool = false,
+) -> BrowserTab {
   tab = open_game(is_touch: is_touch)
   saved_days = days.map(day => {
     (west, east) = day.cut(' ')

@@ -74,7 +74,7 @@
 .actions { display: flex; gap: 8px }
 .actions button { height: 46px; min-width: 46px }
 .actions .primary { flex: 1; font-size: 1.05rem }
-.help { flex-direction: column; gap: 0; padding-block: 0; line-height: 1.2 }
+.help { flex-direction: column; gap: 0; padding: 0 8px; font-size: 0.875rem; line-height: 1.2 }
 .help span { display: flex; align-items: center; gap: 6px }
 .help small { color: inherit; font-size: 0.7rem; font-weight: 400 }
 
@@ -97,4 +97,19 @@
   .letters { font-size: 1.15rem; letter-spacing: 0.04em }
   .letter { padding: 2px 0 }
   .remark { font-size: 0.85rem; text-align: center }
+}
+
+@media (max-width: 400px) {
+  .actions { gap: 4px }
+  .actions button { min-width: 40px; padding-inline: 8px; font-size: 0.8rem }
+  .actions .primary { font-size: 0.9rem }
+}
+
+@media (max-width: 640px) and (max-height: 660px), (max-height: 500px) {
+  .builder { justify-content: space-between; gap: 4px; padding-block: 4px }
+  .word { height: 42px; min-height: 0 }
+  .side, .letters, .goose { line-height: 1.15 }
+  .letter { padding: 1px 0; font-size: 1.1rem; line-height: 1.2 }
+  .remark { min-height: 2.4em; font-size: 0.8rem; line-height: 1.2 }
+  .actions button { height: 40px; min-height: 0 }
 }

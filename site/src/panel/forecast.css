@@ -39,3 +39,9 @@ small { color: inherit; font-size: 0.7rem }
   li :global(svg) { position: absolute; top: 2px; right: 6px; width: 16px; height: 16px; margin: 0 }
   .day { margin-right: 16px }
 }
+
+@media (max-width: 640px) and (max-height: 660px), (max-height: 500px) {
+  .forecast { gap: 3px; padding-bottom: 4px }
+  li { padding: 1px 0; line-height: 1.15 }
+  li :global(svg) { top: 1px; right: 4px; width: 13px; height: 13px }
+}

@@ -29,7 +29,7 @@ pub fn Layout.lead(self) -> Point { @point(0.11, 0.0) }
 
 pub fn Layout.in_arm(self, side: Side, rank: Size) -> Point {
   steps = F64(rank + 1)
-  @point(0.11 + 0.142 * steps, if side == :west { -0.082 * steps } else { 0.082 * steps })
+  @point(0.11 + 0.142 * steps, if side == :west { -0.08 * steps } else { 0.08 * steps })
 }
 
 // Each goose has its own spot for straggling, so the others don't shuffle about when it leaves.
