@@ -35,7 +35,7 @@ pub view Builder() {
       </button>
       <button on.click={game.clear()}>"Clear"</button>
       if game.is_stuck {
-        <HelpButton label="Find the wrong turn" on.click={await offer_the_wrong_turn()}/>
+        <HelpButton label="Find the wrong turn" on.click={offer_the_wrong_turn()}/>
       } else {
         <HelpButton label="Hint" icon={icons.lightbulb} on.click={game.give_hint()}/>
       }
@@ -64,7 +64,9 @@ view HelpButton(label: Str, icon: icons.Drawing? = none, ...button) {
 }
 
 // Naming the day would give the help away for nothing.
-fn offer_the_wrong_turn() {
+action offer_the_wrong_turn() {
+  skip if running
+
   seen = copy game.logbook.value
   is_agreed = await dialog.confirm(
     "Go back to the wrong turn?",
