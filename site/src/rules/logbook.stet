@@ -182,7 +182,11 @@ pub proof fn a_logbook_reads_back(logbook: Logbook) {
 }
 
 // If the seed is the same, `Logbook.keep` carries the help over.
-pub fn Trip.restarted(self, seed: Int) -> Trip { Trip { seed, best: @best } }
+pub fn Trip.restarted(self, seed: Int) -> Trip {
+  claim result.seed == seed and result.days.is_empty() and not result.was_helped
+
+  Trip { seed, best: @best }
+}
 
 // The result that's shown at home.
 pub fn Trip.score(self, route: Route) -> Score {
