@@ -121,8 +121,9 @@ test "on a touch screen, Hint shows its cost until that's paid, and again in new
   set_time_limit(120s)
   tab = open_game(is_touch: true)
   expect tab.is_visible("Costs a feather")
+  before = tab.bounding_box("Hint")
   tab.tap("Hint")
-  expect not tab.is_visible("Costs a feather")
+  expect not tab.is_visible("Costs a feather") and tab.bounding_box("Hint").width == before.width
   for target in ["Flocks", "Start over"] { tab.tap(target) }
   expect not tab.is_visible("Costs a feather")
   for target in ["Flocks", "New weather"] { tab.tap(target) }

@@ -78,6 +78,9 @@
 .help span { display: flex; align-items: center; gap: 6px }
 .help small { color: inherit; font-size: 0.7rem; font-weight: 400 }
 
+/* Hint keeps its width when its cost goes, or Fly would slide under the next tap. */
+.actions .help { flex: none; min-width: 6rem }
+
 /* A tall window has room for bigger keys, set out as the stragglers are. */
 @media (min-width: 861px) and (min-height: 720px) {
   .roster { flex: 1; grid-template-columns: repeat(3, 1fr); gap: 8px; max-height: 300px }
