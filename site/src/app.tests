@@ -21,6 +21,12 @@ test "a day is spelled, previewed and flown" {
   expect tab.texts(css(".reminder strong")) == ["A Y P O I N T S"]
 }
 
+test "SHAG and STIR can be flown on the first day of NIGHTJARS" {
+  tab = open_after([], course: :nightjars)
+  fly(tab, ["SHAG STIR"])
+  expect day(tab) == "Day 2 of 10"
+}
+
 test "the forecast is today and three days ahead, and moves on each day" {
   tab = open_game()
   expect tab.texts(css(".forecast strong")) == ["Thermals", "Tailwind", "Calm", "West wind"]

@@ -4,7 +4,7 @@ import ./player {
 }
 import ./rules/course { Course }
 import ./rules/released { released_logbook }
-import ./rules/samples { wasteful_days }
+import ./rules/samples { narrow_days, wasteful_days }
 
 with test_tabs
 
@@ -232,9 +232,6 @@ test "hints lead home from off the known way, and cost a feather" {
   expect not tab.texts(css(".arrival .met strong")).has("Find your own way")
 }
 
-// The search finds a way from here, but not from the next day of that way.
-const narrow_days: [Str] = ["ASH AIR", "GIN GAS", "TAR TINS", "RING RATS"]
-
 test "a player who flies the hinted V still gets a hint after a reload or another flock's hint" {
   set_time_limit(120s)
   is_reloaded = each(false, true)
@@ -257,9 +254,9 @@ test "going back, by a day or to the wrong turn, keeps the days on the last hint
   clicks = each("Go back a day", "Find the wrong turn, Go back")
   tab = open_after(narrow_days, course: :nightjars)
   for _ in 0..3 { tab.click("Hint") }
-  expect words(tab) == "SH/STRAIN"
+  expect words(tab) == "IT/INS"
   tab.click("Fly")
-  fly(tab, ["AIR AN"])
+  fly(tab, ["GAS GIN"])
   tab.click("Hint")
   expect day(tab) == "Day 7 of 10"
   expect remark(tab) == "The old gander can't see a way home from here."

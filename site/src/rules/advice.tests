@@ -1,6 +1,6 @@
 import random
 import ./course { Course }
-import ./samples { ten_day_route, v, wasteful_days }
+import ./samples { narrow_days, ten_day_route, v, wasteful_days }
 
 fn after(route: Route, days: [Str]) -> Journey {
   var journey = Journey(route)
@@ -53,4 +53,13 @@ test "a wasted day leaves no way on, and going back finds the last day that had 
 test "the flock is grounded only when no V at all can be flown" {
   expect not is_grounded(after(Course.waypoints.route(1), wasteful_days[..7]))
   expect is_grounded(after(Course.waypoints.route(1), wasteful_days))
+}
+
+// The page's tests of a hinted way rely on this. If a new word breaks it, find other narrow days.
+test "after the narrow days, only the hinted way can tell that its next day wasn't a wrong turn" {
+  route = Course.nightjars.route(1)
+  hinted = way_on(after(route, narrow_days), none)
+  strayed = after(route, narrow_days + ["IT INS", "GAS GIN"])
+  expect last_hopeful(strayed, hinted).flown.size == 5
+  expect last_hopeful(strayed, none).flown.size == 4
 }

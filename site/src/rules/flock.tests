@@ -32,6 +32,7 @@ test "ordinary words that players have tried are accepted" {
     (Course.waypoints, "WINO"),
     (Course.waypoints, "WINOS"),
     (Course.lakefront, "TALKER"),
+    (Course.nightjars, "SHAG"),
     (Course.wayfinder, "WAIF"),
     (Course.wayfinder, "DEFRAY"),
     (Course.dragonfly, "FONDLY"),

@@ -19,7 +19,7 @@ PA PANTO PANTOS PANTY PAS PATSY PI PINOT PINOTS PINTO PINTOS PINY PION PIONS PIT
 POI POINTY PONS POSIT POW PSI
 RAD RADON RAH RAJ RALE RAND RANDY RANGY RANI RANIS RANKLE RATEL RAYED RE REF REFIND REFT REIFY RENAL
 REND RIA RIAS ROAN ROTA RYA
-SAL SANITY SARIN SATING SATINY SEN SH SITAR SKA SLAKE SLAW SLOE SNIT SNOT SOL SOLAN SONE SOP SOT
+SAL SANITY SARIN SATING SATINY SEN SH SHAG SITAR SKA SLAKE SLAW SLOE SNIT SNOT SOL SOLAN SONE SOP SOT
 SOYA SPAY STOA SWAIN SWALE SWANK SWOP SWOT
 TA TAEL TAHR TAHRS TAJ TAKER TALKER TANGS TANSY TAO TARE TARING TARN TARNS TARO TARS TARSI TAW TAWS
 THINS TI TIG TING TINGS TIS TOKE TOLE TONAL TONY TOR TOWNY TRANS TRIG TRIGS TSAR TWAIN TWAS

@@ -40,3 +40,7 @@ pub fn ten_day_route() -> Route {
 pub const wasteful_days: [Str] = [
   "TIPSY TON", "WAY WISP", "SPIN STY", "NOW NIPS", "PAWS PIN", "NIT NAY", "YAW YIN", "IT IONS",
 ]
+
+// On the first route of NIGHTJARS, the search finds a way after these, but not after the next day
+// of that way, which is IT INS.
+pub const narrow_days: [Str] = ["TIN TAG", "RIG RANTS", "AIR AS", "SIN SAT"]

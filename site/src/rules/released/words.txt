@@ -34,7 +34,7 @@ RAFT RAG RAGS RAH RAID RAIN RAINED RAINS RAINY RAJ RAKE RALE RAN RAND RANDY RANG
 RANK RANKLE RANT RANTS RASH RAT RATE RATEL RATING RATS RAW RAY RAYED RAYON RE READ READY REAL RED
 REF REFIND REFT REIN RENAL REND RENT RENTAL REWIND RIA RIAS RID RIDE RIFE RIG RIGHT RIGHTS RIGS RIND
 RING RINGS ROAD ROAN ROD ROE ROLE ROT ROTA ROTE ROYAL RYA RYE SAFE SAG SAINT SAKE SAL SALE SALON
-SANE SANG SANK SAP SARI SARIN SAT SATIN SATING SAW SAWN SAY SEA SEAL SELF SEN SEW SEWN SH SHIN SHIRT
+SANE SANG SANK SAP SARI SARIN SAT SATIN SATING SAW SAWN SAY SEA SEAL SELF SEN SEW SEWN SH SHAG SHIN SHIRT
 SIGH SIGHT SIGN SIN SING SIP SIR SIT SITAR SKA SKEW SLAKE SLAW SLEW SLOE SLOW SNAG SNAKE SNAP SNEAK
 SNIP SNIT SNOT SNOW SNOWY SO SOAK SOAP SOAPY SOFA SOL SOLAN SOLE SON SONE SOP SOT SOW SOWN SOY SOYA
 SPA SPAN SPAT SPAWN SPAY SPIN SPINY SPIT SPOT SPY STAG STAIN STAIR STAR STAY STING STIR STOA STONY
