@@ -2,6 +2,7 @@
 // them, so nothing that's read back can break a rule.
 import json { Json }
 import ./course { Course }
+import ./flock { Flock }
 import ./formation { Formation, Goose }
 import ./journey { Journey }
 import ./route { Leg, Route, energy_after }
@@ -22,6 +23,8 @@ pub data Trip is Json {
   best: Feathers = 0,
   // Every day of the way that the last hint came from, since the search may not find it again.
   hinted_days: List<Words> = [],
+  // The V that's planned for each day, counting from 0. That of a day already flown isn't used.
+  plans: Map<Int, Words> = Map(),
 }
 
 // `trips` is keyed by the course's name. It's private, so that only `keep` can replace a trip.
@@ -75,9 +78,22 @@ pub spec fn are_words_of(days: [Words], legs: [Leg]) -> Bool {
     and every day, leg in legs { leg.formation.spells(days[day].west, days[day].east) }
 }
 
-fn words_of(legs: [Leg]) -> List<Words> {
-  legs.map(leg => Words { west: leg.formation.word(:west), east: leg.formation.word(:east) })
+pub fn Words.of(formation: Formation) -> Words {
+  Words { west: formation.word(:west), east: formation.word(:east) }
 }
+
+// Returns none unless these are two of the flock's words, and make a V.
+pub fn Words.formed_by(self, flock: Flock) -> Formation? {
+  claim if result is some(formation) { flock.can_form(formation) and Words.of(formation) == self }
+  claim every formation: Formation {
+    if flock.can_form(formation) and Words.of(formation) == self { result == formation }
+  }
+
+  formation = try Formation.spelling(@west, @east)
+  if flock.can_form(formation) { formation } else { none }
+}
+
+fn words_of(legs: [Leg]) -> List<Words> { legs.map(leg => Words.of(leg.formation)) }
 
 // Stops at the first day that can't be flown, as after a word has been dropped from the lists.
 pub fn Trip.resume(self, route: Route) -> Journey {
@@ -142,6 +158,66 @@ pub fn Trip.after_flying(self, route: Route, formation: Formation) -> Trip {
   @recording(journey)
 }
 
+pub fn Trip.plan_for(self, route: Route, day: Int) -> Formation? {
+  if day >= route.days() { return none }
+  (try @plans.get(day)).formed_by(route.flock)
+}
+
+// Whether there's a plan for today or any later day, even beyond the forecast.
+pub fn Trip.has_plans(self, journey: Journey) -> Bool {
+  claim result == any day in journey.flown.size..journey.route.days() {
+    @plan_for(journey.route, day) is not none
+  }
+
+  for day in journey.flown.size..journey.route.days() {
+    if @plan_for(journey.route, day) is not none { return true }
+  }
+
+  false
+}
+
+// What's saved once a day has been left with this V.
+pub fn Trip.after_leaving(self, route: Route, day: Int, formation: Formation) -> Trip {
+  // Planning is free: the days flown, the help and the best score are as they were.
+  claim result == Trip { ..self, plans: result.plans }
+
+  claim if day < route.days() and route.flock.can_form(formation) {
+    result.plan_for(route, day) == formation
+  } else {
+    result.plan_for(route, day) is none
+  }
+
+  claim every other: Int { other == day or result.plans.get(other) == @plans.get(other) }
+
+  var trip = copy self
+  if route.flock.can_form(formation) {
+    trip.plans[day] = Words.of(formation)
+  } else {
+    _ = trip.plans.swap_remove(day)
+  }
+
+  trip
+}
+
+// What's saved once the player has gone back, to when only this many days had been flown.
+pub fn Trip.after_going_back(self, journey: Journey, days: Size) -> Trip {
+  require days <= journey.flown.size
+  claim result == Trip { ..@recording(journey.rewound_to(days)), plans: result.plans }
+
+  // The days that are undone become plans, and the later plans are kept.
+  claim every day in days..journey.flown.size {
+    result.plan_for(journey.route, day) == journey.flown[day].formation
+  }
+
+  claim every day: Int {
+    day < journey.flown.size or result.plans.get(day) == @plans.get(day)
+  }
+
+  var plans = copy @plans
+  for day in days..journey.flown.size { plans[day] = Words.of(journey.flown[day].formation) }
+  Trip { ..@recording(journey.rewound_to(days)), plans }
+}
+
 // The harms: a landing after help is said to have found its own way, or one without is said not to.
 pub proof fn a_landing_counts_the_help_before_it(trip: Trip, route: Route, formation: Formation) {
   claim if trip.after_flying(route, formation) returns flown {
@@ -184,8 +260,9 @@ pub proof fn a_logbook_reads_back(logbook: Logbook) {
 // If the seed is the same, `Logbook.keep` carries the help over.
 pub fn Trip.restarted(self, seed: Int) -> Trip {
   claim result.seed == seed and result.days.is_empty() and not result.was_helped
+  claim result.plans.is_empty()
 
-  Trip { seed, best: @best }
+  Trip { seed, best: @best, plans: Map() }
 }
 
 // The result that's shown at home.
