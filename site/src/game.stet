@@ -6,6 +6,7 @@ import ./rules/course { Course }
 import ./rules/draft { Draft, Slip }
 import ./rules/formation { Goose, Place, Side }
 import ./rules/logbook { Logbook, Trip }
+import ./rules/outlook { Outlook }
 import ./sky/scene { Scene }
 
 // Another tab may be flying the same journey, so what it saves begins a new day here too.
@@ -44,7 +45,7 @@ pub live remark = @notice
   else if @is_grounded {
     Remark { text: "The flock is grounded. No two words can carry all nine today.", tone: :bad }
   } else {
-    remark_on(@journey, @draft)
+    remark_on(Outlook.today(@journey), @draft)
   }
 
 pub live can_fly = @journey.refusal(@draft.formation) is none

@@ -3,6 +3,7 @@ import ./draft { Draft, Slip }
 import ./flock { Flock }
 import ./formation { Formation, Goose, Side, arm_length, letter }
 import ./journey { Journey, Refusal }
+import ./outlook { Outlook }
 
 pub type Tone = plain | good | bad
 pub data Remark { text: Text, tone: Tone = :plain }
@@ -15,32 +16,58 @@ pub fn spelling(flock: Flock, letters: Str) -> Spelling {
   if flock.words.any(word => word.starts_with(letters)) { :unfinished } else { :dead_end }
 }
 
-pub fn remark_on(journey: Journey, draft: Draft) -> Remark {
-  // The coach approves of a V exactly when it can be flown.
-  claim (result.tone == :good) == (journey.refusal(draft.formation) is none)
+pub fn remark_on(outlook: Outlook, draft: Draft) -> Remark {
+  // The coach approves of a V exactly when it can be flown, once the plans before it have been.
+  claim (result.tone == :good)
+    == (outlook.is_checked() and outlook.settled.refusal(draft.formation) is none)
 
-  leader = draft.formation.leader else return ask_for_leader(journey)
+  if not outlook.is_checked() { return remark_on_unchecked(outlook, draft) }
+  (journey, when) = (outlook.settled, day_name(outlook))
+  leader = draft.formation.leader else return ask_for_leader(journey, when)
   if is_short_of_days(journey) and journey.has_led(leader) {
-    return explain(:must_be_led_by(journey.yet_to_lead()))
+    return explain(:must_be_led_by(journey.yet_to_lead()), when)
   }
 
   if journey.energy(leader) + journey.preview(draft.formation, leader) <= 0 {
-    return Remark { text: "{letter(leader)} is too tired to lead today.", tone: :bad }
+    return Remark { text: "{letter(leader)} is too tired to lead {when}.", tone: :bad }
   }
 
   match journey.refusal(draft.formation) {
-    none => Remark { text: "Two good words. Ready to fly!", tone: :good }
+    none => Remark { text: approval(outlook, draft.formation), tone: :good }
     some(:not_two_words) => remark_on_words(journey.route.flock, draft, leader)
-    some(refusal) => explain(refusal)
+    some(refusal) => explain(refusal, when)
   }
+}
+
+fn day_name(outlook: Outlook) -> Text {
+  if outlook.is_today() { "today" } else { "on day {outlook.day + 1}" }
+}
+
+fn approval(outlook: Outlook, formation: Formation) -> Text {
+  next_step = if outlook.is_today() { "Ready to fly!" } else { "Pencil them in!" }
+  landing = outlook.landing(formation) else return "Two good words. {next_step}"
+  "{next_step} You'd land with {landing.energy} energy, and the old gander had {landing.target}."
+}
+
+// Only the spelling can be judged.
+fn remark_on_unchecked(outlook: Outlook, draft: Draft) -> Remark {
+  flock = outlook.settled.route.flock
+  remark = match draft.formation.leader {
+    none => Remark { text: "Choose a goose to lead." }
+    some(_) if flock.can_form(draft.formation) => Remark { text: "Both arms are words." }
+    some(leader) => remark_on_words(flock, draft, leader)
+  }
+
+  first_unsettled = outlook.settled.flown.size + 1
+  Remark { ..remark, text: "{remark.text} Unchecked: settle day {first_unsettled} first." }
 }
 
 fn is_short_of_days(journey: Journey) -> Bool { journey.yet_to_lead().size >= journey.days_left() }
 
-fn ask_for_leader(journey: Journey) -> Remark {
+fn ask_for_leader(journey: Journey, when: Str) -> Remark {
   if is_short_of_days(journey) {
     return Remark {
-      text: "No days to spare: {listed(journey.yet_to_lead(), "or")} must lead today.",
+      text: "No days to spare: {listed(journey.yet_to_lead(), "or")} must lead {when}.",
     }
   }
 
@@ -71,12 +98,12 @@ fn remark_on_words(flock: Flock, draft: Draft, leader: Goose) -> Remark {
   }
 }
 
-fn explain(refusal: Refusal) -> Remark {
+fn explain(refusal: Refusal, when: Str) -> Remark {
   text = match refusal {
     :already_home => "The flock is home."
     :not_two_words => "Both arms must be words."
     :would_wear_out(geese) => "That would wear out {listed(geese, "and")}. Try other places."
-    :must_be_led_by(geese) => "No days to spare: {listed(geese, "or")} must lead today."
+    :must_be_led_by(geese) => "No days to spare: {listed(geese, "or")} must lead {when}."
   }
 
   Remark { text, tone: :bad }

@@ -1,5 +1,6 @@
 import ./course { Course }
-import ./samples { ten_day_route, v }
+import ./logbook { Trip }
+import ./samples { ten_day_route, ten_legs, v }
 
 // What's said when these letters are typed, after some days of the sample route's known way.
 fn said(days: Size, letters: Str) -> Text {
@@ -14,7 +15,7 @@ fn said(days: Size, letters: Str) -> Text {
     }
   }
 
-  remark_on(journey, draft).text
+  remark_on(Outlook.today(journey), draft).text
 }
 
 test "the coach follows the spelling of two words" {
@@ -42,7 +43,7 @@ test "the coach suggests a longer word exactly when another goose can be typed" 
       longer.formation != draft.formation
     })
 
-    expect remark_on(journey, draft).text.contains("longer") == has_room
+    expect remark_on(Outlook.today(journey), draft).text.contains("longer") == has_room
   }
 }
 
@@ -57,8 +58,45 @@ test "a leader that won't do is pointed out before any word is spelled" {
 test "a follower that would wear out is named" {
   var journey = Journey(ten_day_route())
   for words in ["SPINY STOW", "WASP WIN", "TAP TIN", "YAP YIN"] { journey.fly(v(words)) }
-  expect remark_on(journey, Draft { formation: v("NOT NAP") }).text
+  expect remark_on(Outlook.today(journey), Draft { formation: v("NOT NAP") }).text
     == "That would wear out S. Try other places."
+}
+
+// What's said of a V some days ahead, where the sample's known way is planned up to `planned_to`.
+fn said_ahead(today: Size, ahead: Size, planned_to: Size, words: Str) -> Text {
+  route = ten_day_route()
+  var trip = Trip {}
+  for day, leg in ten_legs()[..planned_to] {
+    trip = if day < today {
+      trip.after_flying(route, leg.formation) catch _ { panic("the known way was refused") }
+    } else {
+      trip.after_leaving(route, day, leg.formation)
+    }
+  }
+
+  formation = if words.is_empty() { Formation() } else { v(words) }
+  remark_on(Outlook(trip.resume(route), trip, ahead), Draft { formation }).text
+}
+
+test "a later day is judged after the plans before it, and is called by its number" {
+  expect said_ahead(0, 1, 1, "WASP WIN") == "Two good words. Pencil them in!"
+  expect said_ahead(0, 1, 1, "SO SAT") == "S is too tired to lead on day 2."
+  expect said_ahead(6, 2, 8, "") == "No days to spare: A or I must lead on day 9."
+  expect said_ahead(6, 2, 8, "SO SAT") == "No days to spare: A or I must lead on day 9."
+}
+
+test "on an unchecked day, the coach follows the spelling and names the first day to settle" {
+  expect said_ahead(0, 3, 0, "") == "Choose a goose to lead. Unchecked: settle day 1 first."
+  expect said_ahead(0, 3, 1, "SO SAT") == "Both arms are words. Unchecked: settle day 2 first."
+  expect said_ahead(4, 3, 6, "WA W") == "WA isn't a word yet. Unchecked: settle day 7 first."
+}
+
+test "a good V on the last day is told its landing, and an unchecked one isn't" {
+  expect said_ahead(6, 3, 9, "IN IT")
+    == "Pencil them in! You'd land with 99 energy, and the old gander had 101."
+  expect said_ahead(9, 0, 9, "ION ITS")
+    == "Ready to fly! You'd land with 101 energy, and the old gander had 101."
+  expect said_ahead(6, 3, 8, "ION ITS") == "Both arms are words. Unchecked: settle day 9 first."
 }
 
 test "each hint says what it shows, and leaves the player in the arm that's unfinished" {
@@ -71,5 +109,5 @@ test "each hint says what it shows, and leaves the player in the arm that's unfi
   expect hints.map(((draft, _)) => draft.side) == [:west, :east, :east]
 }
 
-expect explain(:would_wear_out(['A', 'I', 'Y'])).text
+expect explain(:would_wear_out(['A', 'I', 'Y']), "today").text
   == "That would wear out A, I and Y. Try other places."

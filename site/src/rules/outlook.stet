@@ -1,7 +1,8 @@
 // A forecast day, judged as if the plans before it had been flown.
 import ./formation { Formation, Goose }
 import ./journey { Journey, forecast_days }
-import ./logbook { Trip }
+import ./logbook { Score, Trip }
+import ./route { energy_after }
 import ./weather { Weather }
 
 pub type Verdict = good | refused | unchecked
@@ -60,6 +61,23 @@ pub fn Outlook.verdict(self, formation: Formation) -> Verdict? {
   if not @settled.route.flock.can_form(formation) { return none }
   if not @is_checked() { return Verdict.unchecked }
   if @settled.refusal(formation) is none { Verdict.good } else { Verdict.refused }
+}
+
+// How the flock would come home, if this V is good and this is the last day.
+pub fn Outlook.landing(self, formation: Formation) -> Score? {
+  claim (result is not none) == (@verdict(formation) == :good and @day + 1 == @settled.route.days())
+
+  spec route = @settled.route
+  claim if result is some(score) {
+    score.energy
+        == route.flock.geese.sum(goose => @settled.energy(goose) + @preview(formation, goose))
+      and score.target == route.flock.geese.sum(goose => energy_after(route.known_way, goose))
+  }
+
+  if not @is_checked() { return none }
+  var landed = copy @settled
+  landed.fly(formation) catch _ { return none }
+  if landed.is_home() { Score(landed, false) } else { none }
 }
 
 // What the forecast shows of a day.
