@@ -72,8 +72,8 @@ h1 { margin: 0 auto 0 0; font-size: 1.45rem; font-style: italic; white-space: no
    own style sheets have the same query. */
 @media (max-width: 640px) and (max-height: 660px), (max-height: 500px) {
   :root { --gutter: 8px }
-  #game > header { min-height: 40px }
-  #game > header button { height: 38px; min-height: 0 }
+  #game > header { min-height: 37px }
+  #game > header button { height: 36px; min-height: 0 }
 }
 
 /* The word book's nine tabs share its width. */

@@ -4,9 +4,9 @@ import ./rules/advice
 import ./rules/coach { Remark, Spelling, remark_on, remark_on_slip, spelling }
 import ./rules/course { Course }
 import ./rules/draft { Draft, Slip }
-import ./rules/formation { Goose, Place, Side }
+import ./rules/formation { Formation, Goose, Place, Side }
 import ./rules/logbook { Logbook, Trip }
-import ./rules/outlook { Outlook }
+import ./rules/outlook { Outlook, cards_for }
 import ./sky/scene { Scene }
 
 // Another tab may be flying the same journey, so what it saves begins a new day here too.
@@ -21,7 +21,19 @@ live route = @course.route(@seed)
 pub live journey = @trip.resume(@route)
 live hinted_way = @trip.hinted_way(@route)
 
-pub var draft = Draft {}
+// How many days after today is the one that's being worked on.
+var ahead: Size = 0
+pub live outlook = Outlook(@journey, @trip, @ahead)
+
+// The V is that day's plan until the player changes it, and is saved when the day is left.
+var changed_draft: Draft? = none
+
+pub live draft = @changed_draft
+  else Draft { formation: @trip.plan_for(@route, @outlook.day) else Formation() }
+
+// The trip as it would be saved if the day were left now.
+live penciled = @trip.after_leaving(@route, @outlook.day, @draft.formation)
+pub live cards = cards_for(@journey, @penciled)
 
 // A reply to the last key or click, such as a slip or a hint, which is shown until the next.
 var notice: Remark? = none
@@ -35,20 +47,20 @@ var is_lost = false
 var flight: Scene? = none
 
 pub live flock = @route.flock
-pub live scene_now = Scene(@journey, @draft)
+pub live scene_now = Scene(@outlook, @draft)
 pub live scene = @flight else @scene_now
 
 live is_grounded = advice.is_grounded(@journey)
 pub live is_stuck = @is_grounded or @is_lost
 
 pub live remark = @notice
-  else if @is_grounded {
+  else if @is_grounded and @outlook.is_today() {
     Remark { text: "The flock is grounded. No two words can carry all nine today.", tone: :bad }
   } else {
-    remark_on(Outlook.today(@journey), @draft)
+    remark_on(@outlook, @draft)
   }
 
-pub live can_fly = @journey.refusal(@draft.formation) is none
+pub live can_fly = @outlook.verdict(@draft.formation) == :good
 
 // Whether the word that's being spelled is good, and the other isn't.
 pub live is_ready_for_next_word =
@@ -60,7 +72,9 @@ fn change_draft(change: fn(edit Draft) fails Slip) {
   if @journey.is_home() { return }
   @notice = none
   @flight = none
-  change(edit @draft) catch slip { @notice = remark_on_slip(slip) }
+  var changed = copy @draft
+  change(edit changed) catch slip { @notice = remark_on_slip(slip) }
+  @changed_draft = changed
 }
 
 // A drag can outlast its flock, if another tab chooses a new one, so every goose is checked.
@@ -78,9 +92,26 @@ pub fn mirror() { change_draft(it => it.mirror()) }
 pub fn erase() { change_draft(it => it.erase()) }
 pub fn clear() { change_draft(it => it = Draft {}) }
 
-// Goes on to the second word, or flies if both are done.
+// Returns false if there's no such day in the forecast, or if `keep` does.
+pub fn work_on(days_ahead: Int) -> ignorable Bool {
+  if not 0 <= days_ahead < @cards.size { return false }
+  if days_ahead == @ahead { return true }
+  if not leave_day() { return false }
+  show_day(Size(days_ahead))
+  true
+}
+
+// A day that has only been looked at saves nothing, and so doesn't disturb another tab.
+fn leave_day() -> Bool { @penciled == @trip or keep(@logbook.value, @penciled) }
+
+// Goes on to the second word, or else flies today's V or pencils in a later day's.
 pub fn proceed() {
   if @is_ready_for_next_word { return switch_side() }
+  if not @outlook.is_today() {
+    work_on((@ahead + 1) % @cards.size)
+    return
+  }
+
   @notice = none
   before = copy @scene_now
   flown = @trip.after_flying(@route, @draft.formation) catch _ { return }
@@ -97,14 +128,12 @@ action show_flight(scene: Scene) {
 }
 
 pub fn go_back_a_day() {
-  last = copy (@journey.flown.last() else return)
-  if go_on_from(@trip.recording(@journey.rewound_to(@journey.flown.size - 1))) {
-    @draft.formation = last.formation
-  }
+  if @journey.flown.is_empty() { return }
+  _ = go_on_from(@penciled.after_going_back(@journey, @journey.flown.size - 1))
 }
 
 pub fn give_hint() {
-  if @journey.is_home() { return }
+  if @journey.is_home() or not work_on(0) { return }
   @flight = none
   hint = advice.hint_for(@journey, @hinted_way, @hints_today + 1) else {
     if not accept_help() { return }
@@ -115,7 +144,7 @@ pub fn give_hint() {
 
   if not keep(@logbook.value, @trip.after_hint(hint.way)) { return }
   @hints_today += 1
-  @draft = hint.draft
+  @changed_draft = hint.draft
   @notice = hint.remark
 }
 
@@ -158,9 +187,14 @@ fn keep(take seen: Logbook, trip: Trip) -> Bool {
 }
 
 fn begin_day() {
-  @draft = Draft {}
-  @notice = none
-  @flight = none
+  show_day(0)
   @hints_today = 0
   @is_lost = false
+}
+
+fn show_day(days_ahead: Size) {
+  @ahead = days_ahead
+  @changed_draft = none
+  @notice = none
+  @flight = none
 }

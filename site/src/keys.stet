@@ -4,13 +4,26 @@ import widgets/shortcuts { Command }
 import ./game
 import ./rules/formation { Goose }
 
-pub type Key = proceed | switch_side | west | east | mirror | erase | clear | hint | go_back
+pub type Key =
+  | proceed
+  | switch_side
+  | west
+  | east
+  | earlier
+  | later
+  | mirror
+  | erase
+  | clear
+  | hint
+  | go_back
 
 pub const commands: List<Command<Key>> = [
-  Command { id: :proceed, label: "Start the next word, or fly", keys: "enter" },
+  Command { id: :proceed, label: "Start the next word, fly, or pencil in", keys: "enter" },
   Command { id: :switch_side, label: "Go to the other arm", keys: "space" },
   Command { id: :west, label: "Go to the west arm", keys: "up" },
   Command { id: :east, label: "Go to the east arm", keys: "down" },
+  Command { id: :earlier, label: "Work on the day before", keys: "left" },
+  Command { id: :later, label: "Work on the day after", keys: "right" },
   Command { id: :mirror, label: "Swap the two words", keys: "/" },
   Command { id: :erase, label: "Take out the last goose", keys: "backspace" },
   Command { id: :clear, label: "Clear the V", keys: "escape" },
@@ -68,6 +81,8 @@ fn run(key: Key) {
     :switch_side => game.switch_side()
     :west => game.choose_side(:west)
     :east => game.choose_side(:east)
+    :earlier => game.work_on(game.outlook.ahead - 1)
+    :later => game.work_on(game.outlook.ahead + 1)
     :mirror => game.mirror()
     :erase => game.erase()
     :clear => game.clear()

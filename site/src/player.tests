@@ -69,6 +69,25 @@ pub fn previews(tab: BrowserTab) -> Text {
   tab.texts(css(".goose .after")).join(" ").replace("→", "")
 }
 
+pub fn changes(tab: BrowserTab) -> Text { tab.texts(css(".goose .change")).join(" ") }
+
+// What the cards say of their plans, as in "A good, no plan, P unchecked, no plan".
+pub fn plans(tab: BrowserTab) -> Text { tab.texts(css(".forecast .plan")).join(", ") }
+
+// The cards are numbered from 1, which is today's.
+pub fn card(number: Int) -> Text { css(".forecast li:nth-child({number}) button") }
+
+pub fn worked_on(tab: BrowserTab) -> Text {
+  tab.texts(css(".forecast [aria-pressed=true] .day")).join("").lower_ascii()
+}
+
+// Spells a V in place of the one that this card's day has.
+pub fn plan(tab: BrowserTab, number: Int, letters: Str) {
+  tab.click(card(number))
+  tab.press("escape")
+  spell(tab, letters)
+}
+
 pub const known_way: [Str] = [
   "ANY ATOP", "IN IOTA", "PAWS POINT", "ON OATS", "NAP NOISY", "SPAWN STY", "TWINS TYPO",
   "WAIST WON", "YIP YAWNS", "STONY SWAP",

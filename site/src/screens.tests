@@ -1,6 +1,6 @@
 // A day has to be readable and playable on a small screen, without scrolling.
 import test_tabs { BoundingBox, BrowserTab, css }
-import ./player { energies, measure, open_after, open_game, spell, storage_key }
+import ./player { energies, measure, open_after, open_game, plan, plans, spell, storage_key }
 import ./rules/released { released_logbook }
 import ./rules/samples { wasteful_days }
 import ./sky/layout { places_in_the_v }
@@ -40,20 +40,23 @@ test "POINTY and PAWS can be seen and flown on a small phone, either way up" {
 // These are the situations that need the most room.
 type Situation =
   | longest_remark
+  | unchecked_longest_remark
   | long_word_in_a_crosswind
   | grounded
   | end_of_the_longest_route
+  | landing_in_pencil
+  | unchecked_day_while_grounded
   | home
 
 fn open_at(situation: Situation, is_touch: Bool) -> BrowserTab {
   days = match situation {
     :long_word_in_a_crosswind => 3
-    :grounded => wasteful_days.size
+    :grounded | :unchecked_day_while_grounded => wasteful_days.size
     else => 0
   }
 
   tab = open_after(wasteful_days[..days], is_touch: is_touch)
-  if situation is :end_of_the_longest_route | :home {
+  if situation is :end_of_the_longest_route | :landing_in_pencil | :home {
     tab.store(
       :local,
       storage_key,
@@ -65,6 +68,12 @@ fn open_at(situation: Situation, is_touch: Bool) -> BrowserTab {
     :long_word_in_a_crosswind => spell(tab, "pointy paws")
     :grounded => spell(tab, "on")
     :end_of_the_longest_route => tab.click("Go back a day")
+    :landing_in_pencil => for key in ["ctrl+z", "ctrl+z", "right"] { tab.press(key) }
+    :unchecked_day_while_grounded => {
+      plan(tab, 2, "wasp win")
+      expect plans(tab) == "no plan, W unchecked"
+    }
+    :unchecked_longest_remark => plan(tab, 4, "paint")
     :longest_remark | :home => {}
   }
 
@@ -80,6 +89,7 @@ fn misfits(tab: BrowserTab, width: Int, height: Int) -> List<Text> {
   })
 
   if not tab.is_visible(css(".reminder")) { return found }
+  if tab.overflows_horizontally(css(".plan")) { found.push(".plan") }
   (layout, sky) = (measure(tab), tab.bounding_box(css("canvas")))
   (reach, reminder) = (layout.unit() * 0.25, tab.bounding_box(css(".reminder")))
   for place in places_in_the_v() {

@@ -64,6 +64,10 @@
 .goose.worn-out { border-color: var(--loss); background: color-mix(in srgb, var(--loss) 16%, var(--tile)) }
 .now { font-size: 0.85rem; font-weight: 700 }
 .after { font-size: 0.7rem }
+
+/* A change alone is as tall as the two energies, so that nothing moves from one day to the next. */
+.change { padding-block: calc(0.5lh * 0.7 / 0.85); font-size: 0.85rem; font-weight: 700 }
+
 .gain { color: var(--gain) }
 .loss { color: var(--loss) }
 
@@ -88,6 +92,7 @@
   .letter { display: grid; flex: 0 0 46px; place-items: center; height: 100%; border-right: 1px solid var(--edge); font-size: 1.7rem }
   .now { margin-left: auto; font-size: 1.15rem }
   .after { margin: 0 auto 0 2px; font-size: 0.85rem }
+  .change { margin: auto; padding: 0; font-size: 1.15rem }
 }
 
 @media (max-width: 640px), (max-height: 620px) {
@@ -110,7 +115,7 @@
 
 @media (max-width: 640px) and (max-height: 660px), (max-height: 500px) {
   .builder { justify-content: space-between; gap: 4px; padding-block: 4px }
-  .word { height: 42px; min-height: 0 }
+  .word, .swap { height: 40px; min-height: 0 }
   .side, .letters, .goose { line-height: 1.15 }
   .letter { padding: 1px 0; font-size: 1.1rem; line-height: 1.2 }
   .remark { min-height: 2.4em; font-size: 0.8rem; line-height: 1.2 }

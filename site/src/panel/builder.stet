@@ -41,10 +41,16 @@ pub view Builder() {
       }
       <button
         class="primary"
-        disabled={not game.can_fly and not game.is_ready_for_next_word}
+        disabled={game.outlook.is_today() and not game.can_fly and not game.is_ready_for_next_word}
         on.click={game.proceed()}
       >
-        if game.is_ready_for_next_word { "Next word" } else { "Fly" }
+        if game.is_ready_for_next_word {
+          "Next word"
+        } else if game.outlook.is_today() {
+          "Fly"
+        } else {
+          "Pencil in"
+        }
       </button>
     </div>
   </div>
@@ -79,7 +85,7 @@ action offer_the_wrong_turn() {
 
 view Word(side: Side) {
   live spelling = game.spelling_of(side)
-  live weather = game.journey.today()
+  live weather = game.outlook.weather()
 
   <button
     class="word plain spelling-{@spelling.name}"
@@ -110,14 +116,25 @@ view GooseKey(member: Member) {
     on.click={game.pick(member.goose)}
   >
     <span class="letter">{letter(member.goose)}</span>
-    <span class="now">"{member.energy}"</span>
-    <span class="after" class.gain={member.change > 0} class.loss={member.change < 0}>
-      "→{member.energy + member.change}"
-    </span>
+    if member.energy is some(energy) {
+      <span class="now">"{energy}"</span>
+      <span class="after" class.gain={member.change > 0} class.loss={member.change < 0}>
+        "→{energy + member.change}"
+      </span>
+    } else {
+      <span class="change" class.gain={member.change > 0} class.loss={member.change < 0}>
+        {signed(member.change)}
+      </span>
+    }
   </button>
 }
 
 fn describe(member: Member) -> Text {
   turn = if member.has_led { "has led" } else { "yet to lead" }
-  "{letter(member.goose)}, {turn}, energy {member.energy}, then {member.energy + member.change}"
+  numbers = match member.energy {
+    some(energy) => "energy {energy}, then {energy + member.change}"
+    none => "change {signed(member.change)}"
+  }
+
+  "{letter(member.goose)}, {turn}, {numbers}"
 }

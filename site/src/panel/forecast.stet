@@ -1,7 +1,9 @@
-// Today's weather, and the three days ahead.
+// Today and the three days ahead, each with its weather and its plan.
 import icons { Icon }
 import ../game
+import ../rules/formation { letter }
 import ../rules/journey { forecast_days }
+import ../rules/outlook { Card }
 import ../rules/weather { Weather }
 import ../sky/scene { signed }
 
@@ -28,21 +30,36 @@ pub view WeatherIcon(weather: Weather) {
 
 pub view Forecast() {
   <ol class="forecast" aria-label="Forecast">
-    for ahead, weather in game.journey.forecast() key ahead {
-      <li class="weather-{weather.name}" class.today={ahead == 0}>
-        <span class="day">
-          if ahead == 0 { "Today" } else { "Day {game.journey.flown.size + ahead + 1}" }
-        </span>
-        <WeatherIcon weather={weather}/>
-        <strong>{weather.title}</strong>
-        <small>"lead {signed(weather.lead)}"</small>
-        <small>{effect_of(weather)}</small>
-      </li>
-    }
-    if game.journey.forecast().size <= forecast_days {
+    for ahead, card in game.cards key ahead { <Day ahead={ahead} card={card}/> }
+    if game.cards.size <= forecast_days {
       <li class="weather-home">
-        <span class="day">"Then"</span><Icon name={icons.house}/><strong>"Home"</strong>
+        <div class="card">
+          <span class="day">"Then"</span><Icon name={icons.house}/><strong>"Home"</strong>
+        </div>
       </li>
     }
   </ol>
+}
+
+view Day(ahead: Size, card: Card) {
+  <li class="weather-{card.weather.name}" class.today={ahead == 0}>
+    <button
+      class="card plain"
+      aria-pressed={ahead == game.outlook.ahead}
+      on.click={game.work_on(ahead)}
+    >
+      <span class="day">
+        if ahead == 0 { "Today" } else { "Day {card.day + 1}" }
+      </span>
+      <WeatherIcon weather={card.weather}/>
+      <strong>{card.weather.title}</strong>
+      <small>"lead {signed(card.weather.lead)}"</small>
+      <small>{effect_of(card.weather)}</small>
+      if card.leader is some(leader) and card.verdict is some(verdict) {
+        <span class="plan plan-{verdict.name}"><b>{letter(leader)}</b>" {verdict.name}"</span>
+      } else {
+        <span class="plan">"no plan"</span>
+      }
+    </button>
+  </li>
 }

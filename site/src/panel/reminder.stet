@@ -3,7 +3,7 @@ import ../game
 import ../rules/formation { letter }
 
 pub view Reminder() {
-  live waiting = game.journey.yet_to_lead()
+  live waiting = game.outlook.settled.yet_to_lead()
 
   <aside class="reminder" aria-label="Your aim">
     <p>"Keep everyone's energy above 0."</p>

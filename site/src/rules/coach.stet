@@ -24,11 +24,16 @@ pub fn remark_on(outlook: Outlook, draft: Draft) -> Remark {
   if not outlook.is_checked() { return remark_on_unchecked(outlook, draft) }
   (journey, when) = (outlook.settled, day_name(outlook))
   leader = draft.formation.leader else return ask_for_leader(journey, when)
-  if is_short_of_days(journey) and journey.has_led(leader) {
+  is_too_tired = journey.energy(leader) + journey.preview(draft.formation, leader) <= 0
+
+  // Where both reasons hold, today's V is told who must lead, and a later plan who is too tired.
+  if is_short_of_days(journey)
+      and journey.has_led(leader)
+      and (outlook.is_today() or not is_too_tired) {
     return explain(:must_be_led_by(journey.yet_to_lead()), when)
   }
 
-  if journey.energy(leader) + journey.preview(draft.formation, leader) <= 0 {
+  if is_too_tired {
     return Remark { text: "{letter(leader)} is too tired to lead {when}.", tone: :bad }
   }
 

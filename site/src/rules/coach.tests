@@ -85,6 +85,16 @@ test "a later day is judged after the plans before it, and is called by its numb
   expect said_ahead(6, 2, 8, "SO SAT") == "No days to spare: A or I must lead on day 9."
 }
 
+test "a leader that's both too tired and out of turn is told one today, and the other in a plan" {
+  route = Course.waypoints.route(1)
+  draft = Draft { formation: v("WASP WIN") }
+  trip = Trip {}.after_flying(route, draft.formation).after_leaving(route, 1, draft.formation)
+  ahead = Outlook(trip.resume(route), trip, 1)
+  expect remark_on(ahead, draft).text == "W is too tired to lead on day 3."
+  expect remark_on(Outlook.today(ahead.settled), draft).text
+    == "No days to spare: A, Y, P, O, I, N, T or S must lead today."
+}
+
 test "on an unchecked day, the coach follows the spelling and names the first day to settle" {
   expect said_ahead(0, 3, 0, "") == "Choose a goose to lead. Unchecked: settle day 1 first."
   expect said_ahead(0, 3, 1, "SO SAT") == "Both arms are words. Unchecked: settle day 2 first."

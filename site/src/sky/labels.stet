@@ -11,7 +11,7 @@ fn color_of(change: Int) -> Str {
   if change > 0 { gain_color } else if change < 0 { loss_color } else { even_color }
 }
 
-// The outline of the V, with today's change in each empty place.
+// The outline of the V, with the day's change in each empty place.
 pub fn draw_places(pen: Pen, layout: Layout, scene: Scene) {
   weather = scene.weather else return
   if scene.is_flying { return }
@@ -70,7 +70,8 @@ pub fn draw_badge(pen: Pen, at: Point, unit: F64, member: Member) {
   fill_circle(pen, at.x, at.y, radius)
   write(pen, letter(member.goose), at.x, at.y, radius * 1.4, ink)
 
-  share = min(F64(member.energy) / F64(starting_energy), 1.0)
+  energy = member.energy else return
+  share = min(F64(energy) / F64(starting_energy), 1.0)
   pen.stroke_style = if share > 0.6 {
     "#63d69a"
   } else if share > 0.3 {
@@ -86,22 +87,31 @@ pub fn draw_badge(pen: Pen, at: Point, unit: F64, member: Member) {
   pen.stroke()
 }
 
-// A tag under a goose, with its energy on the left and today's change on the right.
+// A tag under a goose, with its energy on the left and the day's change on the right. At home it
+// has only the energy, and on an unchecked day only the change.
 pub fn draw_tag(pen: Pen, at: Point, unit: F64, member: Member, shows_change: Bool) {
   size = max(unit * 0.155, 11.0)
   (half, height) = (size * 1.85, size * 1.4)
   y = at.y + unit * 0.25 + height / 2.0
-  pen.fill_style = if member.would_wear_out() { loss_color } else { ink }
+  pen.fill_style = if member.energy is none {
+    color_of(member.change)
+  } else if member.would_wear_out() {
+    loss_color
+  } else {
+    ink
+  }
+
   pen.begin_path()
   pen.round_rect(at.x - half, y - height / 2.0, half * 2.0, height, [height / 2.0])
   pen.fill()
-  if not shows_change { return write(pen, "{member.energy}", at.x, y, size, cream) }
+  energy = member.energy else return write(pen, signed(member.change), at.x, y, size, cream)
+  if not shows_change { return write(pen, "{energy}", at.x, y, size, cream) }
 
   pen.fill_style = color_of(member.change)
   pen.begin_path()
   pen.round_rect(at.x, y - height / 2.0, half, height, [0.0, height / 2.0, height / 2.0, 0.0])
   pen.fill()
-  write(pen, "{member.energy}", at.x - half * 0.46, y, size, cream)
+  write(pen, "{energy}", at.x - half * 0.46, y, size, cream)
 
   // A bare 0 beside a 10 would read as 100.
   change = if member.change == 0 { "±0" } else { signed(member.change) }
