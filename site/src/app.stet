@@ -18,7 +18,7 @@ import ./sky/sky { Sky }
 
 with Lettering = CanvasLettering {}
 
-// The days that this drops are gone for good, so every way to it has to ask.
+// This costs a feather and undoes days, so every way to it has to ask.
 claim before game.find_the_wrong_turn(_) { dialog.confirm returned true }
 
 type Sheet = flocks | log | word_book | help

@@ -34,6 +34,7 @@ pub live draft = @changed_draft
 // The trip as it would be saved if the day were left now.
 live penciled = @trip.after_leaving(@route, @outlook.day, @draft.formation)
 pub live cards = cards_for(@journey, @penciled)
+pub live has_plans = @penciled.has_plans(@journey)
 
 // A reply to the last key or click, such as a slip or a hint, which is shown until the next.
 var notice: Remark? = none
@@ -150,8 +151,9 @@ pub fn give_hint() {
 
 // The player has been asked first, so `seen` is the logbook that the question was about.
 pub fn find_the_wrong_turn(seen: Logbook) {
-  if not keep(seen, @trip.after_help(@route)) { return }
-  if not go_on_from(@trip.recording(advice.last_hopeful(@journey, @hinted_way))) { return }
+  if not keep(seen, @penciled.after_help(@route)) { return }
+  hopeful_days = advice.last_hopeful(@journey, @hinted_way).flown.size
+  if not go_on_from(@trip.after_going_back(@journey, hopeful_days)) { return }
   @notice = Remark { text: "The old gander can see a way home from day {@journey.flown.size + 1}." }
 }
 
@@ -167,7 +169,7 @@ fn restart(seen: Logbook, seed: Int) {
 }
 
 pub fn choose_course(course: Course) {
-  if course == @course { return }
+  if course == @course or not leave_day() { return }
   @logbook.change(it => it.course = course)
   begin_day()
 }

@@ -152,7 +152,7 @@ test "agreeing to start one flock over doesn't erase the flock that another tab 
   tab.click("Go back a day")
   tab.click("Flocks")
   tab.click("Start over")
-  expect tab.is_visible("The days that WAYPOINTS has flown will be lost.")
+  expect tab.is_visible("The days that WAYPOINTS has flown will be lost. So will its plans.")
   other.click("Flocks")
   other.click(css("#course-snowflake"))
   tab.click("Go back")

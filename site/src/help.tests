@@ -106,7 +106,9 @@ test "finding the wrong turn asks first, and Cancel changes nothing" {
   tab = open_after(wasteful_days)
   saved = tab.stored(:local, storage_key)
   tab.click("Find the wrong turn")
-  expect tab.is_visible("This counts as help, and the days from the wrong turn on will be lost.")
+  expect tab.is_visible(
+    "This counts as help. The days from the wrong turn on will be undone, and kept as plans."
+  )
   expect not tab.texts(css("dialog")).join("").bytes.any(byte => byte.is_digit())
   tab.click("Cancel")
   expect tab.stored(:local, storage_key) == saved

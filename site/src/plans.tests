@@ -1,9 +1,11 @@
 // Working on the days ahead.
-import test_tabs { css }
+import test_tabs { css, role }
 import ./player {
   card, changes, day, energies, fly, known_way, open_after, open_game, plan, plans, previews,
   remark, spell, storage_key, words, worked_on,
 }
+import ./rules/released { released_logbook }
+import ./rules/samples { wasteful_days }
 
 with test_tabs
 
@@ -135,4 +137,91 @@ test "a hint keeps the later day's V, returns to today, ignores the plans and go
   expect words(tab) == "A/A" and plans(tab) == "no plan, T unchecked, no plan, no plan"
   for key in ["right", "?"] { tab.press(key) }
   expect worked_on(tab) == "today" and words(tab) == "ANY/A"
+}
+
+test "finding the wrong turn turns the days after it into plans, and keeps the later ones" {
+  set_time_limit(120s)
+  has_later_plan = each(false, true)
+  tab = open_after(wasteful_days)
+  if has_later_plan { plan(tab, 2, "on oats") }
+  tab.click("Find the wrong turn")
+  tab.click("Go back")
+  expect day(tab) == "Day 6 of 10" and worked_on(tab) == "today" and words(tab) == "NIT/NAY"
+  expect plans(tab) == "N good, Y good, I good, no plan" and not tab.is_visible("Costs a feather")
+  tab.click(card(3))
+  expect previews(tab) == "2 3 4 5 2 6 3 2 7"
+  tab.click(card(1))
+  tab.click("Fly")
+  expect plans(tab)
+    == "Y good, I good, no plan, {if has_later_plan { "O unchecked" } else { "no plan" }}"
+}
+
+test "each flock has its own plans, and choosing another keeps the V that's being worked on" {
+  set_time_limit(120s)
+  tab = open_after([], course: :lakefront)
+  plan(tab, 2, "kale knot")
+  plan(tab, 3, "knot kale")
+  for target in ["Flocks", css("#course-waypoints")] { tab.click(target) }
+  expect worked_on(tab) == "today" and plans(tab) == "no plan, no plan, no plan, no plan"
+  for target in ["Flocks", css("#course-lakefront")] { tab.click(target) }
+  expect plans(tab) == "no plan, K unchecked, K unchecked, no plan"
+}
+
+test "Start over and New weather ask before they clear a plan, whether or not it's been left" {
+  set_time_limit(3m)
+  (button, is_left) = (each("Start over", "New weather"), each(false, true))
+  tab = open_game()
+  plan(tab, 2, "top tan")
+  if is_left { tab.press("right") }
+  for target in ["Flocks", button, "Cancel"] { tab.click(target) }
+  expect plans(tab) == "no plan, T unchecked, no plan, no plan"
+  for target in [button, role(:button, "Clear the plans")] { tab.click(target) }
+  expect worked_on(tab) == "today" and plans(tab) == "no plan, no plan, no plan, no plan"
+  for target in ["Flocks", button] { tab.click(target) }
+  expect tab.count(role(:dialog)) == 0
+}
+
+test "Start over asks about a plan that's beyond the forecast" {
+  tab = open_game()
+  tab.store(
+    :local,
+    storage_key,
+    `{"trips": {"waypoints": {"plans": [[4, {"west": "NAP", "east": "NOISY"}]]}}}`,
+  )
+  expect plans(tab) == "no plan, no plan, no plan, no plan"
+  for target in ["Flocks", "Start over"] { tab.click(target) }
+  expect tab.is_visible("The plans for WAYPOINTS will be lost.")
+}
+
+test "two tabs share their plans, and one that's on a later day returns to today" {
+  set_time_limit(120s)
+  (first, second) = (open_after(known_way[..8]), open_game())
+  plan(first, 1, "yip yawns")
+  first.press("right")
+  expect words(second) == "YIP/YAWNS"
+  plan(second, 2, "so sat")
+  first.press("left")
+  expect worked_on(second) == "day 10"
+  second.press("enter")
+  expect plans(first) == "Y good, S good"
+
+  // The day that the second tab is on stops being ahead, and then the flock is home.
+  second.press("right")
+  first.press("enter")
+  expect day(second) == "Day 10 of 10" and worked_on(second) == "today"
+  first.press("enter")
+  expect day(second) == "Home"
+}
+
+test "however a tab that has missed a save leaves a day, that save is kept, and then shown" {
+  set_time_limit(3m)
+  way = each(0..5)
+  tab = open_after(known_way[..1])
+  plan(tab, 4, "top tan")
+  tab.store(:local, storage_key, released_logbook, is_heard: false)
+  if way == 4 { tab.click("Flocks") }
+  tab.click(["Pencil in", card(2), "Hint", "Go back a day", css("#course-snowflake")][way])
+  expect day(tab) == "Home"
+  tab.reload()
+  expect tab.is_visible("Your flock has 69 energy, and his had 69")
 }

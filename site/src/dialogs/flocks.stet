@@ -6,12 +6,21 @@ import ../rules/course { Course }
 import ./frame { Frame }
 
 pub view Flocks(on.close) {
-  // Only a journey that's under way is worth a question.
+  // Only plans, or a journey that's under way, are worth a question.
   fn may_abandon() -> Bool {
-    if game.journey.flown.is_empty() or game.journey.is_home() { return true }
+    if game.journey.flown.is_empty() or game.journey.is_home() {
+      if not game.has_plans { return true }
+      return await dialog.confirm(
+        "Clear the plans?",
+        detail: "The plans for {game.course.letters} will be lost.",
+        accept: "Clear the plans",
+      )
+    }
+
+    plans = if game.has_plans { " So will its plans." } else { "" }
     await dialog.confirm(
       "Go back to the first day?",
-      detail: "The days that {game.course.letters} has flown will be lost.",
+      detail: "The days that {game.course.letters} has flown will be lost.{plans}",
       accept: "Go back",
     )
   }

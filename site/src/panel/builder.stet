@@ -76,7 +76,7 @@ action offer_the_wrong_turn() {
   seen = copy game.logbook.value
   is_agreed = await dialog.confirm(
     "Go back to the wrong turn?",
-    detail: "This counts as help, and the days from the wrong turn on will be lost.",
+    detail: "This counts as help. The days from the wrong turn on will be undone, and kept as plans.",
     accept: "Go back",
   )
 
