@@ -1,6 +1,6 @@
 // A day has to be readable and playable on a small screen, without scrolling.
 import test_tabs { BoundingBox, BrowserTab, css }
-import ./player { energies, measure, open_after, open_game, plan, plans, spell, storage_key }
+import ./player { card, energies, goose_key, measure, open_after, open_game, plan, plans, spell, storage_key }
 import ./rules/released { released_logbook }
 import ./rules/samples { wasteful_days }
 import ./sky/layout { places_in_the_v }
@@ -35,6 +35,28 @@ test "POINTY and PAWS can be seen and flown on a small phone, either way up" {
   expect cut_off == []
   tab.click("Fly")
   expect energies(tab) == "12 11 14 5 11 12 13 14 13"
+}
+
+fn tap_words(tab: BrowserTab, west: Str, east: Str) {
+  for goose in west.bytes { tab.tap(goose_key(goose)) }
+  tab.tap("Next word")
+  for goose in east.bytes[1..] { tab.tap(goose_key(goose)) }
+}
+
+test "four days can be planned by touch alone on a small phone, either way up" {
+  set_time_limit(3m)
+  (width, height) = each((320, 568), (800, 380))
+  tab = open_game(is_touch: true)
+  tab.resize(width, height)
+  for next in [card(2), "Pencil in", "Pencil in"] {
+    tap_words(tab, "WASP", "WIN")
+    expect misfits(tab, width, height) == []
+    tab.tap(next)
+  }
+
+  tap_words(tab, "ON", "OATS")
+  expect plans(tab) == "W good, W good, W refused, O unchecked" and tab.is_enabled("Pencil in")
+  expect misfits(tab, width, height) == []
 }
 
 // These are the situations that need the most room.

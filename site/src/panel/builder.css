@@ -22,6 +22,7 @@
 }
 
 .word[aria-pressed="true"] { border-color: var(--primary-text) }
+.in-pencil .word { border-style: dashed }
 .side { flex: 0 0 5.2rem; font-size: 0.68rem; letter-spacing: 0.06em; line-height: 1.3; text-transform: uppercase }
 .side em { display: block; color: var(--loss); font-style: normal; font-weight: 700 }
 .letters { flex: 1; font: 700 1.6rem var(--font-heading); letter-spacing: 0.12em; white-space: nowrap }

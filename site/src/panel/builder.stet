@@ -6,7 +6,7 @@ import ../rules/formation { Side, letter }
 import ../sky/scene { Member, signed }
 
 pub view Builder() {
-  <div class="builder">
+  <div class="builder" class.in-pencil={not game.outlook.is_today()}>
     <div class="words">
       for side in Side.all { <Word side={side}/> }
       <button

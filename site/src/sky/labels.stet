@@ -26,6 +26,28 @@ pub fn draw_places(pen: Pen, layout: Layout, scene: Scene) {
   }
 }
 
+// A later day is a sketch: it's paler, inside a dashed edge, and named in the corner.
+pub fn draw_pencil_marks(pen: Pen, layout: Layout, scene: Scene) {
+  day = scene.later_day else return
+  pen.fill_style = "rgb(255 250 240 / 0.4)"
+  pen.fill_rect(0, 0, layout.width, layout.height)
+  pen.stroke_style = ink
+  pen.line_width = 2.0
+  pen.line_cap = :butt
+  pen.set_line_dash([8.0, 6.0])
+  pen.stroke_rect(2, 2, layout.width - 4.0, layout.height - 4.0)
+  pen.set_line_dash([])
+
+  size = max(layout.unit() * 0.18, 11.0)
+  (width, height) = (size * 11.0, size * 1.9)
+  (left, top) = (size * 0.7, layout.height - size * 0.7 - height)
+  pen.fill_style = ink
+  pen.begin_path()
+  pen.round_rect(left, top, width, height, [height / 2.0])
+  pen.fill()
+  write(pen, "PLANNING DAY {day + 1}", left + width / 2.0, top + height / 2.0, size, cream)
+}
+
 fn draw_captions(pen: Pen, layout: Layout) {
   (unit, lead) = (layout.unit(), layout.lead())
   size = max(unit * 0.125, 9.0)

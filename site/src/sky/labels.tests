@@ -100,6 +100,26 @@ test "a day in flight keeps its own numbers, and then the next day's are painted
   expect next_day.stragglers()[..4] == ["W 4 −1", "A 11 −1", "Y 4 −1", "P 15 −1"]
 }
 
+fn Painting.has(self, text: Str) -> Bool { @labels.any(label => label.text == text) }
+
+test "a later day is named, with its own weather, and has energies only once it's checked" {
+  set_time_limit(120s)
+  tab = open_after(["WASP WIN", "TOP TAN"])
+  tab.press("right")
+  unchecked = painted_by_spelling(tab, "paw pint")
+  expect unchecked.has("PLANNING DAY 4") and unchecked.lead() == "P −6"
+  expect unchecked.arm(:west) == ["A −2", "W −1", "0", "+1", "+1"]
+  expect unchecked.stragglers() == ["", "", "Y −1", "", "O −1", "", "", "", "S −1"]
+
+  today = painted_by(tab, () => tab.press("left"))
+  expect today.labels.size == 11 + 9 * 3 + 3 and today.arm(:west) == ["0", "+1", "+2", "+3", "+3"]
+  spell(tab, "yap yin")
+  checked = painted_by(tab, () => tab.press("right"))
+  expect checked.has("PLANNING DAY 4") and checked.lead() == "P 15 −6"
+  expect checked.arm(:west) == ["A 11 −2", "W 4 −1", "0", "+1", "+1"]
+  expect checked.arm(:east) == ["I 11 ±0", "N 14 +1", "T 5 +2", "+3", "+3"]
+}
+
 // Reads a goose's "W 10 −5" as its letter, and the energy that it's promised for tomorrow.
 fn promise_in(text: Str) -> (Text, Int)? {
   [letter, energy, change] =

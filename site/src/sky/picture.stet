@@ -2,7 +2,7 @@
 import browser
 import ./air { draw_air }
 import ./goose_art { draw_goose, draw_shadow }
-import ./labels { draw_badge, draw_places, draw_tag }
+import ./labels { draw_badge, draw_pencil_marks, draw_places, draw_tag }
 import ./lake { draw_lake, draw_ripples }
 import ./land { draw_land, zoom_of }
 import ./layout { Layout }
@@ -14,6 +14,7 @@ pub fn draw_picture(pen: Pen, layout: Layout, scene: Scene, motion: Motion) {
   draw_ground(pen, layout, motion)
   draw_air(pen, layout, motion.air, motion.distance, motion.time)
   draw_dusk(pen, layout, motion.rush)
+  draw_pencil_marks(pen, layout, scene)
   draw_places(pen, layout, scene)
 
   unit = layout.unit()
