@@ -164,8 +164,9 @@ pub fn accept_help() -> Bool { keep(@logbook.value, @trip.after_help(@route)) }
 pub fn start_over(seen: Logbook) { restart(seen, @seed) }
 pub fn change_weather(seen: Logbook) { restart(seen, 2 + Random.below(1_000_000_000)) }
 
+// The day is left first, so that its V reaches the notebook.
 fn restart(seen: Logbook, seed: Int) {
-  if keep(seen, @trip.restarted(seed)) { begin_day() }
+  if keep(seen, @penciled) { _ = go_on_from(@trip.restarted(seed)) }
 }
 
 pub fn choose_course(course: Course) {

@@ -27,13 +27,47 @@ pub data Trip is Json {
   plans: Map<Int, Words> = Map(),
 }
 
-// `trips` is keyed by the course's name. It's private, so that only `keep` can replace a trip.
-pub type Logbook { pub course: Course = :waypoints, trips: Map<Text, Trip> = Map() }
+// The maps are keyed by the course's name. They're private, so that only `keep` can change them.
+pub type Logbook {
+  pub course: Course = :waypoints,
+  trips: Map<Text, Trip> = Map(),
+  notebooks: Map<Text, List<Words>> = Map(),
+}
+
 pub Logbook is Json
 
 pub fn Logbook.new() -> Logbook { Logbook {} }
 
 pub fn Logbook.trip_on(self, course: Course) -> Trip { @trips.get(course.name) else Trip {} }
+
+// Every V that this flock has flown or planned. An old save has no notebook, but has its days.
+pub fn Logbook.notebook_on(self, course: Course) -> List<Words> {
+  noting(@notebooks.get(course.name) else [], @trip_on(course).days)
+}
+
+// A V and its mirror count as one.
+pub fn lists(entries: [Words], words: Words) -> Bool {
+  entries.has(words) or entries.has(Words { west: words.east, east: words.west })
+}
+
+pub spec fn has_no_repeats(entries: [Words]) -> Bool {
+  every at in 0..entries.size { not lists(entries[..at], entries[at]) }
+}
+
+fn noting(entries: [Words], found: [Words]) -> List<Words> {
+  claim every words: Words {
+    lists(result, words) == (lists(entries, words) or lists(found, words))
+  }
+
+  claim if has_no_repeats(entries) { has_no_repeats(result) }
+
+  var noted: List<Words> = entries
+  for words in found {
+    if not lists(noted, words) { noted.push(words) }
+  }
+
+  noted
+}
 
 // Saves the chosen course's trip. `seen` is the logbook as it was shown when the player acted, and
 // if another tab has changed it since, this returns false.
@@ -66,7 +100,18 @@ pub fn Logbook.keep(edit self, seen: Logbook, trip: Trip) -> Bool {
     if before.was_helped and @trip_on(course).seed == before.seed { @trip_on(course).was_helped }
   }
 
+  // A notebook loses nothing, lists no V twice, and gains just the days and plans that are saved.
+  claim every course: Course {
+    spec (before, after) = ((old self).notebook_on(course), @notebook_on(course))
+    spec is_saved = result and course == @course
+    (not has_no_repeats(before) or has_no_repeats(after)) and every words: Words {
+      lists(after, words)
+        == (lists(before, words) or (is_saved and lists(trip.days + trip.plans.values(), words)))
+    }
+  }
+
   if self != seen { return false }
+  @notebooks[@course.name] = noting(@notebook_on(@course), trip.days + trip.plans.values())
   earlier = @trip_on(@course)
   was_helped = trip.was_helped or (earlier.was_helped and trip.seed == earlier.seed)
   @trips[@course.name] = Trip { ..trip, was_helped, best: max(trip.best, earlier.best) }

@@ -80,3 +80,32 @@ test "there are plans while any day from today on has one, however far off" {
     flown.after_leaving(route, day, v("WASP WIN")).has_plans(flown.resume(route))
   }) == [false, true, true]
 }
+
+fn save(edit logbook: Logbook, trip: Trip) {
+  seen = copy logbook
+  if not logbook.keep(seen, trip) { panic("nothing else has saved") }
+}
+
+fn notes(logbook: Logbook, course: Course) -> Text {
+  logbook.notebook_on(course).map(words => "{words.west} {words.east}").join(", ")
+}
+
+test "the notebook has each V that's flown or planned once, and none of a hint's way" {
+  route = ten_day_route()
+  var logbook = Logbook()
+  trip = Trip {}.after_hint(route).after_flying(route, v("WASP WIN"))
+  save(edit logbook, trip.after_leaving(route, 1, v("WIN WASP")))
+  save(edit logbook, trip.after_leaving(route, 2, v("TOP TAN")))
+  save(edit logbook, trip.restarted(2))
+  expect notes(logbook, :waypoints) == "WASP WIN, TOP TAN" and notes(logbook, :lakefront) == ""
+}
+
+test "an old save's notebook begins with its days, and keeps them when the days go" {
+  var logbook = Logbook {
+    trips: Map.of([Trip { days: known_days()[..2] }], it => ("waypoints", it)),
+  }
+
+  expect notes(logbook, :waypoints) == "SPINY STOW, WON WAITS"
+  save(edit logbook, Trip {})
+  expect notes(logbook, :waypoints) == "SPINY STOW, WON WAITS"
+}
