@@ -61,6 +61,12 @@ h1 { margin: 0 auto 0 0; font-size: 1.45rem; font-style: italic; white-space: no
 .forecast { grid-area: forecast }
 .builder { grid-area: controls }
 
+/* The title and five buttons have to share one line. */
+@media (max-width: 920px) {
+  h1 { font-size: 1.2rem }
+  #game > header button { min-width: 40px; padding-inline: 6px; font-size: 0.85rem }
+}
+
 @media (max-width: 860px) and (orientation: portrait), (max-width: 640px) {
   h1 { font-size: 1.05rem; line-height: 1; white-space: normal }
   #game > header { min-height: 44px; gap: 0; padding: 0 4px 0 10px }

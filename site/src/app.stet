@@ -5,6 +5,7 @@ import widgets/tooltips
 import ./dialogs/flocks { Flocks }
 import ./dialogs/help { Help }
 import ./dialogs/log { Log }
+import ./dialogs/notebook { Notebook }
 import ./dialogs/word_book { WordBook }
 import ./game
 import ./keys
@@ -21,7 +22,7 @@ with Lettering = CanvasLettering {}
 // This costs a feather and undoes days, so every way to it has to ask.
 claim before game.find_the_wrong_turn(_) { dialog.confirm returned true }
 
-type Sheet = flocks | log | word_book | help
+type Sheet = flocks | log | notebook | word_book | help
 
 var sheet: Sheet? = none
 
@@ -31,6 +32,7 @@ view Page() {
       <h1>"Two Words Flying South"</h1>
       <SheetButton label="Flocks" icon={icons.bird} opens={:flocks}/>
       <SheetButton label="Flight log" icon={icons.scroll_text} opens={:log}/>
+      <SheetButton label="Notebook" icon={icons.notebook_pen} opens={:notebook}/>
       <SheetButton label="Word book" icon={icons.book_open} opens={:word_book}/>
       <SheetButton label="How to play" icon={icons.circle_question_mark} opens={:help}/>
     </header>
@@ -49,6 +51,7 @@ view Page() {
     match @sheet {
       some(:flocks) => <Flocks on.close={@sheet = none}/>
       some(:log) => <Log on.close={@sheet = none}/>
+      some(:notebook) => <Notebook on.close={@sheet = none}/>
       some(:word_book) => <WordBook on.close={@sheet = none}/>
       some(:help) => <Help on.close={@sheet = none}/>
       none => {}

@@ -6,6 +6,7 @@ import ./rules/course { Course }
 import ./rules/draft { Draft, Slip }
 import ./rules/formation { Formation, Goose, Place, Side }
 import ./rules/logbook { Logbook, Trip }
+import ./rules/notebook { tallies_of }
 import ./rules/outlook { Outlook, cards_for }
 import ./sky/scene { Scene }
 
@@ -48,6 +49,8 @@ var is_lost = false
 var flight: Scene? = none
 
 pub live flock = @route.flock
+pub live tallies = tallies_of(@flock)
+pub live notebook = @logbook.value.notebook_on(@course)
 pub live scene_now = Scene(@outlook, @draft)
 pub live scene = @flight else @scene_now
 
@@ -92,6 +95,7 @@ pub fn switch_side() { change_draft(it => it.switch_side()) }
 pub fn mirror() { change_draft(it => it.mirror()) }
 pub fn erase() { change_draft(it => it.erase()) }
 pub fn clear() { change_draft(it => it = Draft {}) }
+pub fn choose_v(formation: Formation) { change_draft(it => it = Draft { formation }) }
 
 // Returns false if there's no such day in the forecast, or if `keep` does.
 pub fn work_on(days_ahead: Int) -> ignorable Bool {

@@ -4,7 +4,7 @@ import ./rules/samples { wasteful_days }
 
 with test_tabs
 
-const sheets: [Str] = ["How to play", "Flocks", "Flight log", "Word book"]
+const sheets: [Str] = ["How to play", "Flocks", "Flight log", "Notebook", "Word book"]
 
 test "after a dialog is closed with the mouse, Enter flies" {
   set_time_limit(120s)
@@ -30,10 +30,21 @@ fn click_outside(tab: BrowserTab) {
 
 // Each is the button that opens a dialog, and then the clicks that close it.
 const ways_through_dialogs: [Str] = [
-  "How to play, Close", "How to play, outside", "Flight log, Close", "Word book, Close",
-  "Word book, Open the book, Close", "Flocks, Close", "Flocks, WAYPOINTS", "Flocks, SNOWFLAKE",
-  "Flocks, Start over, Cancel, Close", "Flocks, Start over, Go back",
-  "Flocks, New weather, Go back", "Find the wrong turn, Cancel", "Find the wrong turn, Go back",
+  "How to play, Close",
+  "How to play, outside",
+  "Flight log, Close",
+  "Word book, Close",
+  "Notebook, Close",
+  "Notebook, IT · IONS",
+  "Word book, Open the book, Close",
+  "Flocks, Close",
+  "Flocks, WAYPOINTS",
+  "Flocks, SNOWFLAKE",
+  "Flocks, Start over, Cancel, Close",
+  "Flocks, Start over, Go back",
+  "Flocks, New weather, Go back",
+  "Find the wrong turn, Cancel",
+  "Find the wrong turn, Go back",
 ]
 
 test "however a dialog was opened, the keys play the game once the mouse has closed it" {
@@ -64,7 +75,7 @@ test "however a dialog was opened, the keys play the game once the mouse has clo
 test "a button that's reached by Tab takes Enter and Space, and one that's clicked doesn't" {
   set_time_limit(120s)
   tab = open_game()
-  for sheet in ["Flocks", "Flight log", "Word book", "How to play"] {
+  for sheet in ["Flocks", "Flight log", "Notebook", "Word book", "How to play"] {
     tab.press("tab")
     for key in ["enter", "space"] {
       expect tab.is_focused(sheet)

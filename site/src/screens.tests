@@ -1,6 +1,8 @@
 // A day has to be readable and playable on a small screen, without scrolling.
 import test_tabs { BoundingBox, BrowserTab, css }
-import ./player { card, energies, goose_key, measure, open_after, open_game, plan, plans, spell, storage_key }
+import ./player {
+  card, energies, goose_key, measure, open_after, open_game, plan, plans, spell, storage_key,
+}
 import ./rules/released { released_logbook }
 import ./rules/samples { wasteful_days }
 import ./sky/layout { places_in_the_v }
@@ -57,6 +59,10 @@ test "four days can be planned by touch alone on a small phone, either way up" {
   tap_words(tab, "ON", "OATS")
   expect plans(tab) == "W good, W good, W refused, O unchecked" and tab.is_enabled("Pencil in")
   expect misfits(tab, width, height) == []
+  tab.tap("Notebook")
+  expect not tab.overflows_horizontally(css("dialog"))
+  tab.tap("WASP · WIN")
+  expect plans(tab) == "W good, W good, W refused, W unchecked"
 }
 
 // These are the situations that need the most room.

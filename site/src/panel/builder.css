@@ -42,6 +42,7 @@
 .roster { display: grid; grid-template-columns: repeat(9, minmax(0, 1fr)); gap: 3px }
 
 .goose {
+  position: relative;
   display: flex;
   flex-direction: column;
   align-items: center;
@@ -63,6 +64,7 @@
 .goose[aria-pressed="true"] .letter { background: var(--primary); color: white }
 .goose.has-led[aria-pressed="true"] .letter { color: var(--gold) }
 .goose.worn-out { border-color: var(--loss); background: color-mix(in srgb, var(--loss) 16%, var(--tile)) }
+.mark { position: absolute; top: 0; left: 0; display: flex; font-size: 11px }
 .now { font-size: 0.85rem; font-weight: 700 }
 .after { font-size: 0.7rem }
 
@@ -91,6 +93,7 @@
   .roster { flex: 1; grid-template-columns: repeat(3, 1fr); gap: 8px; max-height: 300px }
   .goose { flex-direction: row; padding: 0 }
   .letter { display: grid; flex: 0 0 46px; place-items: center; height: 100%; border-right: 1px solid var(--edge); font-size: 1.7rem }
+  .mark { top: 4px; left: 4px; font-size: 16px }
   .now { margin-left: auto; font-size: 1.15rem }
   .after { margin: 0 auto 0 2px; font-size: 0.85rem }
   .change { margin: auto; padding: 0; font-size: 1.15rem }

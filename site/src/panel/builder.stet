@@ -4,6 +4,7 @@ import widgets/dialog
 import ../game
 import ../rules/formation { Side, letter }
 import ../sky/scene { Member, signed }
+import ./awkward { AwkwardMark }
 
 pub view Builder() {
   <div class="builder" class.in-pencil={not game.outlook.is_today()}>
@@ -106,16 +107,20 @@ view Word(side: Side) {
 }
 
 view GooseKey(member: Member) {
+  live is_awkward = not member.has_led
+    and game.tallies.any(tally => tally.goose == member.goose and tally.is_awkward)
+
   <button
     class="goose plain"
     id="goose-{member.goose}"
     class.has-led={member.has_led}
     class.worn-out={member.would_wear_out()}
     aria-pressed={member.place != :straggling}
-    aria-label={describe(member)}
+    aria-label={describe(member, @is_awkward)}
     on.click={game.pick(member.goose)}
   >
     <span class="letter">{letter(member.goose)}</span>
+    if @is_awkward { <span class="mark"><AwkwardMark/></span> }
     if member.energy is some(energy) {
       <span class="now">"{energy}"</span>
       <span class="after" class.gain={member.change > 0} class.loss={member.change < 0}>
@@ -129,8 +134,15 @@ view GooseKey(member: Member) {
   </button>
 }
 
-fn describe(member: Member) -> Text {
-  turn = if member.has_led { "has led" } else { "yet to lead" }
+fn describe(member: Member, is_awkward: Bool) -> Text {
+  turn = if member.has_led {
+    "has led"
+  } else if is_awkward {
+    "awkward, yet to lead"
+  } else {
+    "yet to lead"
+  }
+
   numbers = match member.energy {
     some(energy) => "energy {energy}, then {energy + member.change}"
     none => "change {signed(member.change)}"

@@ -1,0 +1,95 @@
+// The notebook, and the awkward geese.
+import test_tabs { BrowserTab, css, role }
+import ./player {
+  card, day, known_way, open_after, open_game, plan, plans, spell, words, worked_on,
+}
+
+with test_tabs
+
+// The texts of these parts of the notebook.
+fn look_up(tab: BrowserTab, selector: Str) -> List<Text> {
+  tab.click("Notebook")
+  texts = tab.texts(css(selector))
+  tab.click("Close")
+  texts
+}
+
+fn entries(tab: BrowserTab) -> Text { look_up(tab, ".entry").join(", ") }
+fn awkward_tallies(tab: BrowserTab) -> List<Text> { look_up(tab, ".leader h3:has(.awkward)") }
+fn marked(tab: BrowserTab) -> Text { tab.texts(css(".goose:has(.awkward) .letter")).join("") }
+
+test "each flock has its own notebook and awkward geese, and new weather keeps them" {
+  set_time_limit(3m)
+  tab = open_after([], course: :lakefront)
+  expect marked(tab) == "KRN"
+  expect awkward_tallies(tab) == ["K 0 of 9 awkward", "R 0 of 37 awkward", "N 0 of 14 awkward"]
+  plan(tab, 2, "kale knot")
+  plan(tab, 3, "knot kale")
+  expect awkward_tallies(tab)[0] == "K 1 of 9 awkward"
+
+  for target in ["Flocks", css("#course-waypoints")] { tab.click(target) }
+  expect entries(tab) == "" and marked(tab) == "YOI"
+  for target in ["Flocks", css("#course-lakefront"), "Flocks", "New weather"] { tab.click(target) }
+  tab.click(role(:button, "Clear the plans"))
+  expect plans(tab) == "no plan, no plan, no plan, no plan"
+  tab.reload()
+  expect awkward_tallies(tab)[0] == "K 1 of 9 awkward" and entries(tab) == "KALE · KNOT"
+
+  for target in ["Notebook", "KALE · KNOT"] { tab.click(target) }
+  expect worked_on(tab) == "today" and words(tab) == "KALE/KNOT"
+  expect tab.count(role(:dialog)) == 0 and tab.is_visible("Costs a feather")
+}
+
+test "the notebook has only whole Vs that were left, and keeps one whose plan is cleared" {
+  set_time_limit(120s)
+  tab = open_game()
+  plan(tab, 4, "on oats")
+  plan(tab, 2, "wasp wip")
+  tab.click(card(4))
+  expect entries(tab) == "ON · OATS"
+  tab.click("Clear")
+  tab.press("left")
+  expect plans(tab) == "no plan, no plan, no plan, no plan" and entries(tab) == "ON · OATS"
+
+  for target in ["Notebook", "ON · OATS"] { tab.click(target) }
+  expect worked_on(tab) == "day 3" and plans(tab) == "no plan, no plan, O unchecked, no plan"
+}
+
+test "an old save's notebook has its days, which outlast Start over, as does the V in hand" {
+  set_time_limit(120s)
+  tab = open_after(known_way[..9])
+  expect day(tab) == "Day 10 of 10" and plans(tab) == "no plan" and marked(tab) == ""
+  counts = look_up(tab, ".leader h3").map(heading => copy heading[..6])
+  expect counts == "WAYPOINTS".bytes.map(goose => "{Char(goose)} 1 of")
+  expect awkward_tallies(tab).size == 3
+
+  spell(tab, "so sat")
+  for target in ["Flocks", "Start over", "Go back"] { tab.click(target) }
+  expect entries(tab).replace(" · ", " ")
+    == "WAIST WON, ANY ATOP, YIP YAWNS, PAWS POINT, ON OATS, IN IOTA, NAP NOISY, TWINS TYPO, SO SAT, SPAWN STY"
+}
+
+test "a hinted V is noted once it's flown, and the rest of the hint's way never is" {
+  set_time_limit(120s)
+  (tab, other) = (open_game(), open_game())
+  for key in ["?", "?", "?", "enter", "?", "?", "right"] { tab.press(key) }
+  expect entries(tab) == "ANY · ATOP" and entries(other) == "ANY · ATOP"
+}
+
+test "an awkward goose is marked until it has led, as of the day that's shown" {
+  tab = open_after(known_way[..1])
+  spell(tab, "in iota")
+  expect marked(tab) == "YOI"
+  tab.press("right")
+  expect marked(tab) == "YO"
+  tab.press("left")
+  expect marked(tab) == "YOI"
+  tab.press("enter")
+  expect marked(tab) == "YO"
+}
+
+test "at home the notebook can be read, but not chosen from" {
+  tab = open_after(known_way)
+  tab.click("Notebook")
+  expect tab.count(css(".entry")) == 10 and tab.is_disabled("STONY · SWAP")
+}
