@@ -155,6 +155,14 @@ test "the help gives the real numbers" {
   expect tab.has_text(role(:dialog), "lead −5, straggle 0, both arms +1")
 }
 
+test "the help explains plans, the notebook and their keys" {
+  tab = open_game()
+  for target in ["How to play", "Keys"] { tab.click(target) }
+  for text in ["A plan never flies itself", "The notebook keeps every V", "Work on the day after"] {
+    expect tab.has_text(role(:dialog), text)
+  }
+}
+
 test "the whole game fits a phone's screen" {
   tab = open_game()
   tab.resize(360, 700)

@@ -1,6 +1,7 @@
 // How to play.
 import widgets/shortcuts
 import ../keys
+import ../panel/awkward { AwkwardMark }
 import ../panel/forecast { WeatherIcon }
 import ../rules/formation { arm_length }
 import ../rules/route { starting_energy }
@@ -32,6 +33,20 @@ pub view Help(on.close) {
         </li>
       }
     </ul>
+    <p>
+      <strong>"Plan ahead"</strong>
+      " by choosing a day in the forecast, or with Left and Right. Leave a day with two words in its V, and they're "
+      "penciled in. Its card says whether that plan is good or refused, as if the earlier plans had been flown, or "
+      "unchecked if one of those is missing or refused. A plan never flies itself: when its day comes, it's waiting "
+      "in the V. Going back turns the days undone into plans."
+    </p>
+    <p>
+      <strong>"The notebook"</strong>
+      " keeps every V that you've flown or planned with this flock, even if you start over. Choose one to put it on "
+      "the day that you're working on. The three geese that can lead the fewest Vs are awkward, and have a "
+      <AwkwardMark/>
+      "star until they've led. Plans and the notebook never count as help."
+    </p>
     <p>
       "An old gander has flown every route, in this very weather, so there's always a way home from the first day. "
       "Going back a day is free. You earn a feather for getting home, one for needing no hints, and one for landing "
