@@ -191,6 +191,9 @@ pub fn Trip.after_flying(self, route: Route, formation: Formation) -> Trip {
       and result.resume(route).flown.size == before.flown.size + 1
   }
 
+  // The later plans are still waiting.
+  claim if succeeds { result.plans == @plans }
+
   claim if succeeds {
     every goose: Goose {
       result.resume(route).energy(goose) == before.energy(goose) + before.preview(formation, goose)

@@ -20,13 +20,33 @@ pub fn Outlook.today(take journey: Journey) -> Outlook {
   Outlook { day: journey.flown.size, ahead: 0, settled: journey }
 }
 
+// Whether `later` is this journey, gone on by nothing but the trip's plans.
+pub spec fn follows_plans(later: Journey, journey: Journey, trip: Trip) -> Bool {
+  identical(later.route, journey.route)
+    and journey.flown.size <= later.flown.size
+    and later.flown[..journey.flown.size] == journey.flown
+    and every day in journey.flown.size..later.flown.size {
+      trip.plan_for(journey.route, day) == later.flown[day].formation
+    }
+}
+
 // Reads only the plans of the days before this one.
 pub fn Outlook.new(journey: Journey, trip: Trip, ahead: Size) -> Outlook {
   require ahead == 0 or ahead < journey.forecast().size
+  claim result.ahead == ahead and result.day == journey.flown.size + ahead
+
+  // It flies nothing but the plans, and stops short only at one that's missing or refused.
+  claim follows_plans(result.settled, journey, trip)
+  claim if not result.is_checked()
+      and trip.plan_for(journey.route, result.settled.flown.size) is some(plan) {
+    result.settled.refusal(plan) is not none
+  }
 
   day = journey.flown.size + ahead
   var settled = copy journey
   for earlier in journey.flown.size..day {
+    invariant settled.flown.size == earlier and follows_plans(settled, journey, trip)
+
     settled.fly(trip.plan_for(journey.route, earlier) else break) catch _ { break }
   }
 
@@ -37,7 +57,15 @@ pub fn Outlook.is_today(self) -> Bool { @ahead == 0 }
 
 pub fn Outlook.is_checked(self) -> Bool { @settled.flown.size == @day }
 
-pub fn Outlook.weather(self) -> Weather? { @settled.route.known_way.get(@day)?.weather }
+pub fn Outlook.weather(self) -> Weather? {
+  claim if @day < @settled.route.days() {
+    result == @settled.route.weather(@day)
+  } else {
+    result is none
+  }
+
+  @settled.route.known_way.get(@day)?.weather
+}
 
 // What a goose would set out with that day, or none if the day is unchecked.
 pub fn Outlook.energy(self, goose: Goose) -> Int? {
@@ -47,6 +75,7 @@ pub fn Outlook.energy(self, goose: Goose) -> Int? {
 // What flying this formation that day would do to a goose's energy.
 pub fn Outlook.preview(self, formation: Formation, goose: Goose) -> Int {
   claim if @is_checked() { result == @settled.preview(formation, goose) }
+  claim if @weather() is some(weather) { result == weather.change(formation.place_of(goose)) }
 
   weather = @weather() else return 0
   weather.change(formation.place_of(goose))
@@ -103,4 +132,51 @@ pub fn cards_for(journey: Journey, trip: Trip) -> List<Card> {
       verdict: outlook.verdict(plan),
     }
   })
+}
+
+// The harm: a plan is shown as good, and the player flies the days before it as planned, and then
+// it's refused or gives other energies. `later` is the save on the morning of the plan's day.
+pub proof fn a_good_plan_flies_as_it_was_shown(
+  journey: Journey,
+  trip: Trip,
+  ahead: Size,
+  plan: Formation,
+  later: Trip,
+) {
+  require ahead < journey.forecast().size
+
+  spec route = journey.route
+  spec shown = Outlook(journey, trip, ahead)
+
+  require shown.verdict(plan) == :good
+  require follows_plans(later.resume(route), journey, trip)
+  require later.resume(route).flown.size == shown.day
+
+  claim later.after_flying(route, plan) returns flown and every goose: Goose {
+    shown.energy(goose) is some(energy)
+      and flown.resume(route).energy(goose) == energy + shown.preview(plan, goose)
+  }
+}
+
+// The days before a checked one all have good plans, so that morning can be reached.
+pub proof fn only_good_plans_come_before_a_checked_day(journey: Journey, trip: Trip, ahead: Size) {
+  require ahead + 1 < journey.forecast().size
+
+  spec plan = trip.plan_for(journey.route, journey.flown.size + ahead) else Formation()
+  claim Outlook(journey, trip, ahead + 1).is_checked()
+    == (Outlook(journey, trip, ahead).verdict(plan) == :good)
+
+  spec before = Outlook(journey, trip, ahead).settled
+  spec after = Outlook(journey, trip, ahead + 1).settled
+  spec shared = min(before.flown.size, after.flown.size)
+  prove before.flown[..shared] == after.flown[..shared]
+  if shared < after.flown.size {
+    prove after.flown[..shared + 1] == before.flown + [after.flown[shared]]
+    prove before.refusal(after.flown[shared].formation) is none
+  }
+}
+
+// Today needs no plans, so its energies, previews and refusals are the journey's own.
+pub proof fn today_is_always_checked(journey: Journey, trip: Trip) {
+  claim Outlook(journey, trip, 0).is_checked() and Outlook(journey, trip, 0).settled == journey
 }
