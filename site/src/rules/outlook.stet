@@ -170,10 +170,6 @@ pub proof fn only_good_plans_come_before_a_checked_day(journey: Journey, trip: T
   spec after = Outlook(journey, trip, ahead + 1).settled
   spec shared = min(before.flown.size, after.flown.size)
   prove before.flown[..shared] == after.flown[..shared]
-  if shared < after.flown.size {
-    prove after.flown[..shared + 1] == before.flown + [after.flown[shared]]
-    prove before.refusal(after.flown[shared].formation) is none
-  }
 }
 
 // Today needs no plans, so its energies, previews and refusals are the journey's own.
