@@ -69,6 +69,8 @@ pub fn Outlook.weather(self) -> Weather? {
 
 // What a goose would set out with that day, or none if the day is unchecked.
 pub fn Outlook.energy(self, goose: Goose) -> Int? {
+  claim (result is none) == (@settled.flown.size < @day)
+
   if @is_checked() { @settled.energy(goose) } else { none }
 }
 
@@ -174,5 +176,7 @@ pub proof fn only_good_plans_come_before_a_checked_day(journey: Journey, trip: T
 
 // Today needs no plans, so its energies, previews and refusals are the journey's own.
 pub proof fn today_is_always_checked(journey: Journey, trip: Trip) {
-  claim Outlook(journey, trip, 0).is_checked() and Outlook(journey, trip, 0).settled == journey
+  spec today = Outlook(journey, trip, 0)
+  claim today.is_checked() and today.settled == journey and today.weather() == journey.today()
+  claim every goose: Goose { today.energy(goose) == journey.energy(goose) }
 }
