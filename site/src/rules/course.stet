@@ -25,6 +25,15 @@ const deck: List<Weather> = [
 
 const search_width = 8
 
+// Saves hold lower seeds from before new weather had to have a headwind, and those keep their
+// routes. The seed says which kind it is, since an older tab would drop a new field when it saved.
+pub const first_headwind_seed = 1_000_000_002
+
+// The kinds of weather that a route has at least one day of, however much it's softened.
+fn kept_for(seed: Int) -> List<Weather> {
+  if seed < first_headwind_seed { [] } else { [:headwind, :west_wind, :east_wind] }
+}
+
 pub fn Course.flock(self) -> Flock {
   Flock.named(@letters) else panic("a course's name is nine different letters")
 }
@@ -35,13 +44,17 @@ pub fn Course.route(self, seed: Int) -> Route {
   flock = @flock()
   search = @search(flock)
   var rng = random.new(seed)
+  kept = kept_for(seed)
   var weather = deal(@days, edit rng)
+
+  // A headwind on the first day takes any leader below most courses' reserve, so it can't be kept.
+  while kept.has(:headwind) and weather[0] == :headwind { weather = deal(@days, edit rng) }
   loop {
     if search.way_home(flock, [], weather) is some(legs) {
       return Route.checked(flock, legs) else panic("the search broke a rule")
     }
 
-    soften(edit weather, edit rng)
+    soften(edit weather, kept, edit rng)
   }
 }
 
@@ -61,8 +74,12 @@ fn deal(days: Size, edit rng: random.Rng) -> List<Weather> {
 }
 
 // Crosswinds are the last to go, since they're what makes the two arms differ.
-fn soften(edit weather: List<Weather>, edit rng: random.Rng) {
-  rough_days = List.filled_by(weather.size, day => day).filter(day => weather[day] != :thermals)
+fn soften(edit weather: List<Weather>, kept: [Weather], edit rng: random.Rng) {
+  rough_days = List.filled_by(weather.size, day => day).filter(day => {
+    is_last_kept = kept.has(weather[day]) and weather.count(it => it == weather[day]) == 1
+    weather[day] != :thermals and not is_last_kept
+  })
+
   straight_days = rough_days.filter(day => weather[day].windward() is none)
   day = rng.choice(if straight_days.is_empty() { rough_days } else { straight_days })
     else panic("there's no way home even in the best weather")

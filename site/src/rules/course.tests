@@ -2,7 +2,7 @@ import crc
 import ./formation { Side }
 import ./journey { Journey }
 
-// Softening ends at this weather whatever the seed, so this shows that `route` always finds a way.
+// Softening ends at this weather for every older seed, so this shows that `route` finds them a way.
 test "every course has a way home in the best weather" {
   for course in Course.all {
     flock = course.flock()
@@ -11,8 +11,41 @@ test "every course has a way home in the best weather" {
   }
 }
 
-test "flying the known way brings every goose home" (course: Course, seed: Int) {
-  route = course.route(seed)
+// And for the newer seeds it ends at one of these.
+test "every course has a way home in the best weather that has all three winds, on any days" {
+  set_time_limit(120s)
+  course = each(Course.all)
+  headwind = each(1..course.days)
+  flock = course.flock()
+  search = course.search(flock)
+  for west in 0..course.days {
+    for east in 0..course.days {
+      if west == east or west == headwind or east == headwind { continue }
+      var weather = List.filled(course.days, Weather.thermals)
+      weather[headwind] = :headwind
+      weather[west] = :west_wind
+      weather[east] = :east_wind
+      expect search.way_home(flock, [], weather) is not none
+    }
+  }
+}
+
+test "the newer seeds bring all three winds, and the first headwind's day varies" {
+  set_time_limit(120s)
+  course = each(Course.all)
+  var first_headwinds = List<Int>()
+  for draw in 0..100 {
+    weather = course.route(first_headwind_seed + draw).known_way.map(leg => leg.weather)
+    expect weather.size == course.days and weather.has(:west_wind) and weather.has(:east_wind)
+    first_headwinds.push(weather.find(:headwind) else panic("draw {draw} has no headwind"))
+  }
+
+  expect not first_headwinds.has(0) and Set.of(first_headwinds).size >= 7
+  expect first_headwinds.all(day => first_headwinds.count(other => other == day) <= 25)
+}
+
+test "flying the known way brings every goose home" (course: Course, seed: Int, draw: u32) {
+  route = course.route(each(seed, first_headwind_seed + Int(draw)))
   var journey = Journey(route)
   for leg in route.known_way {
     for side in Side.all {
