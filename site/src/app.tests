@@ -155,6 +155,12 @@ test "the help gives the real numbers" {
   expect tab.has_text(role(:dialog), "lead −5, straggle 0, both arms +1")
 }
 
+test "the help says that new weather has a headwind" {
+  tab = open_game()
+  tab.click("How to play")
+  expect tab.has_text(role(:dialog), "letters. New weather always has a headwind somewhere.")
+}
+
 test "the help explains plans, the notebook and their keys" {
   tab = open_game()
   for target in ["How to play", "Keys"] { tab.click(target) }

@@ -2,7 +2,7 @@
 import storage
 import ./rules/advice
 import ./rules/coach { Remark, Spelling, remark_on, remark_on_slip, spelling }
-import ./rules/course { Course }
+import ./rules/course { Course, first_headwind_seed }
 import ./rules/draft { Draft, Slip }
 import ./rules/formation { Formation, Goose, Place, Side }
 import ./rules/logbook { Logbook, Trip }
@@ -166,7 +166,10 @@ pub fn accept_help() -> Bool { keep(@logbook.value, @trip.after_help(@route)) }
 
 // The player may have been asked first, so `seen` is the logbook that the question was about.
 pub fn start_over(seen: Logbook) { restart(seen, @seed) }
-pub fn change_weather(seen: Logbook) { restart(seen, 2 + Random.below(1_000_000_000)) }
+
+pub fn change_weather(seen: Logbook) {
+  restart(seen, first_headwind_seed + Random.below(1_000_000_000))
+}
 
 // The day is left first, so that its V reaches the notebook.
 fn restart(seen: Logbook, seed: Int) {

@@ -27,6 +27,11 @@ pub fn open_after(
   is_touch: Bool = false,
 ) -> BrowserTab {
   tab = open_game(is_touch: is_touch)
+  store_journey(tab, days, course, seed)
+  tab
+}
+
+pub fn store_journey(tab: BrowserTab, days: [Str], course: Course, seed: Int) {
   saved_days = days.map(day => {
     (west, east) = day.cut(' ')
     json.fill(`{"west": ?, "east": ?}`, west, east else "")
@@ -36,7 +41,6 @@ pub fn open_after(
     .replace("NAME", course.name)
     .replace("SEED", "{seed}")
   tab.store(:local, storage_key, save.replace("DAYS", saved_days.join(",")))
-  tab
 }
 
 pub fn spell(tab: BrowserTab, letters: Str) {

@@ -23,7 +23,8 @@ pub view Help(on.close) {
     </p>
     <p>
       <strong>"Every goose must lead at least once"</strong>
-      " before the flock is home, and turns gold when it has. Save the kind weather for the awkward letters."
+      " before the flock is home, and turns gold when it has. Save the kind weather for the awkward letters. "
+      "New weather always has a headwind somewhere."
     </p>
     <ul>
       for weather in Weather.all {
