@@ -32,7 +32,7 @@ test "each course's seeds give the routes that they were released with" {
   set_time_limit(120s)
   course = each(Course.all)
   lines = released_routes.lines().filter(line => line.starts_with("{course.name} "))
-  expect lines.size == 40
+  expect lines.size == 60
   for line in lines {
     seed = line.words().list()[1].to_int() else panic("a line's second word is its seed")
     expect summary(course, seed) == line

@@ -238,3 +238,123 @@ dragonfly 850000028 ehcuweuwutwuweeu 50
 dragonfly 900000019 ewecuwuccuuewtew 41
 dragonfly 950000010 eeuuuwcwwetueuhw 50
 dragonfly 1000000001 uwcetwtecweuuwue 49
+waypoints 1000000002 tewewuchhe 62
+waypoints 1000000003 wthueetwww 67
+waypoints 1000000004 cewwthuetw 71
+waypoints 1000000005 wuetewchhw 66
+waypoints 1000000006 tweuwchewc 68
+waypoints 1000000007 whetewcuue 75
+waypoints 1000000008 wtceweuhut 87
+waypoints 1000000009 eetwcuwhte 72
+waypoints 1000000010 utwhwecehc 69
+waypoints 1000000011 whuwetcece 68
+waypoints 1100000010 ceeuhwtwet 72
+waypoints 1200000009 uecthwweew 60
+waypoints 1300000008 wetuchweee 59
+waypoints 1400000007 weuthwcewc 70
+waypoints 1500000006 etwehwcuue 76
+waypoints 1600000005 wcehewtuwc 69
+waypoints 1700000004 uwehtwcehc 71
+waypoints 1800000003 eeucwtwhtw 72
+waypoints 1900000002 weceutwhcu 84
+waypoints 2000000001 wwhuetcect 79
+snowflake 1000000002 tewewuchhec 61
+snowflake 1000000003 wuhueetwwwh 61
+snowflake 1000000004 cewwthuetww 69
+snowflake 1000000005 wuetewchhwc 69
+snowflake 1000000006 tweuwchewct 75
+snowflake 1000000007 whetewcuuee 67
+snowflake 1000000008 wtceweuhuth 89
+snowflake 1000000009 eetwcuwhtee 68
+snowflake 1000000010 chweweutewu 73
+snowflake 1000000011 whuwetceceh 57
+snowflake 1100000010 ceeuhwtwete 69
+snowflake 1200000009 uecuhwweeww 57
+snowflake 1300000008 wetuchweeet 60
+snowflake 1400000007 weuthwcewcu 80
+snowflake 1500000006 euwehwtuuet 99
+snowflake 1600000005 wcehewuuwce 68
+snowflake 1700000004 uwehtwcehcw 64
+snowflake 1800000003 eeucwtwhtww 67
+snowflake 1900000002 weceutwhcuw 81
+snowflake 2000000001 wwhuetcectu 94
+lakefront 1000000002 tewewuchhecu 84
+lakefront 1000000003 wchueetwwwht 56
+lakefront 1000000004 cewwthuetwwu 81
+lakefront 1000000005 wuetewchhwcu 75
+lakefront 1000000006 tweuwchewctu 89
+lakefront 1000000007 whetewcuueew 68
+lakefront 1000000008 wtceweuhuthe 86
+lakefront 1000000009 eetwcuwhteeu 82
+lakefront 1000000010 ctewuhwetwec 67
+lakefront 1000000011 whuwetceceht 71
+lakefront 1100000010 ceeuhwtweteh 60
+lakefront 1200000009 uecthwweewwe 49
+lakefront 1300000008 wetuchweeecw 48
+lakefront 1400000007 weuthwcewcuh 73
+lakefront 1500000006 etwehwcuuehw 72
+lakefront 1600000005 wcehewtuwcet 70
+lakefront 1700000004 uwehtwcehcwt 66
+lakefront 1800000003 eeucwtwhtwwc 71
+lakefront 1900000002 weceutwhcuww 77
+lakefront 2000000001 wwhuetcectuw 85
+nightjars 1000000002 uuweuuuhut 120
+nightjars 1000000003 wuhuueuuut 120
+nightjars 1000000004 uuwuuhueut 120
+nightjars 1000000005 uueutwuuhu 122
+nightjars 1000000006 uwtuuuhewu 109
+nightjars 1000000007 uhtuewuuuu 120
+nightjars 1000000008 wuutweuhuu 109
+nightjars 1000000009 uuuwuuthue 116
+nightjars 1000000010 uuwuutuehu 119
+nightjars 1000000011 uhuwtuueue 105
+nightjars 1100000010 uueuhtuwuu 122
+nightjars 1200000009 uuuuhuteuw 117
+nightjars 1300000008 wuuuuhutue 118
+nightjars 1400000007 uuuuhwuetu 114
+nightjars 1500000006 uutehwuuuu 122
+nightjars 1600000005 uuehuwuutu 120
+nightjars 1700000004 uuthuwueuu 120
+nightjars 1800000003 etuuuuwhuw 106
+nightjars 1900000002 wtueuuuhuu 119
+nightjars 2000000001 wwhueuutuu 108
+wayfinder 1000000002 tewewuchhecutw 55
+wayfinder 1000000003 wtcueetwwwhuee 52
+wayfinder 1000000004 cewwthuetwwuce 61
+wayfinder 1000000005 wuetewchcwcuee 49
+wayfinder 1000000006 tweuwchewctuwh 54
+wayfinder 1000000007 whetewcuueewtc 65
+wayfinder 1000000008 wtceweucutheew 65
+wayfinder 1000000009 eeuwcuwhteeuww 60
+wayfinder 1000000010 wteceuwcwweuth 58
+wayfinder 1000000011 whuwetcecehtwu 72
+wayfinder 1100000010 ceeuhwtwetecuw 41
+wayfinder 1200000009 uetthwweewweut 56
+wayfinder 1300000008 weuuucweeetwhu 67
+wayfinder 1400000007 weuuhwcewcuhte 59
+wayfinder 1500000006 etwehwcuuehwew 49
+wayfinder 1600000005 wcehewtuwcetue 63
+wayfinder 1700000004 uwehtwcectwtew 49
+wayfinder 1800000003 eeucwtwhtwwcue 62
+wayfinder 1900000002 weceutwhcuwwet 68
+wayfinder 2000000001 wwhuetcectuwwe 66
+dragonfly 1000000002 uewewuthcetutwew 41
+dragonfly 1000000003 wuuueeuwwwhueeuu 63
+dragonfly 1000000004 cewwuhueuwwuuece 53
+dragonfly 1000000005 wueuewtthwtueeuw 52
+dragonfly 1000000006 uweuwthewttuwtee 48
+dragonfly 1000000007 wheuewuuueewuuwh 47
+dragonfly 1000000008 wuteweuhuuceewwt 53
+dragonfly 1000000009 eeuwuuwcteeuwwht 48
+dragonfly 1000000010 eutuwhewtuewuhwe 42
+dragonfly 1000000011 wtuweucetehuwuew 45
+dragonfly 1100000010 ueeutwuwetehuwtw 50
+dragonfly 1200000009 ueuuhwwtewweuuuu 72
+dragonfly 1300000008 weuuuhweeeuwtuuw 63
+dragonfly 1400000007 weuucwtewuuhuewe 46
+dragonfly 1500000006 euwehwcuueuwewuu 50
+dragonfly 1600000005 wteuewuuwceuuehw 54
+dragonfly 1700000004 uwehuwuectwueweu 52
+dragonfly 1800000003 eeutwuwtuwwcueeh 50
+dragonfly 1900000002 weueutwtuuwweteh 58
+dragonfly 2000000001 wwhueutetuuwwece 47
