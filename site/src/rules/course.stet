@@ -41,14 +41,22 @@ pub fn Course.flock(self) -> Flock {
 // Deals the weather, and then softens it a day at a time, until there's a way home in everyday
 // words. The same seed always gives the same route.
 pub fn Course.route(self, seed: Int) -> Route {
+  claim result.days() == @days
+  claim if seed >= first_headwind_seed {
+    every wind in [Weather.headwind, Weather.west_wind, Weather.east_wind] {
+      any day in 0..result.days() { result.weather(day) == wind }
+    }
+  }
+
+  // The harm: a headwind comes before the player has had a day to get ready for it.
+  claim if seed >= first_headwind_seed { result.weather(0) != :headwind }
+
   flock = @flock()
   search = @search(flock)
   var rng = random.new(seed)
   kept = kept_for(seed)
   var weather = deal(@days, edit rng)
-
-  // A headwind on the first day takes any leader below most courses' reserve, so it can't be kept.
-  while kept.has(:headwind) and weather[0] == :headwind { weather = deal(@days, edit rng) }
+  while not can_keep(weather, kept) { weather = deal(@days, edit rng) }
   loop {
     if search.way_home(flock, [], weather) is some(legs) {
       return Route.checked(flock, legs) else panic("the search broke a rule")
@@ -65,6 +73,8 @@ fn Course.search(self, flock: Flock) -> Search {
 }
 
 fn deal(days: Size, edit rng: random.Rng) -> List<Weather> {
+  claim result.size == days
+
   var weather = List<Weather>()
   while weather.size < days {
     weather.append(rng.sample(deck, min(deck.size, days - weather.size)))
@@ -73,8 +83,20 @@ fn deal(days: Size, edit rng: random.Rng) -> List<Weather> {
   weather
 }
 
+// A headwind on the first day would take any leader below most courses' reserve.
+fn can_keep(weather: [Weather], kept: [Weather]) -> Bool {
+  kept.all(kind => weather.has(kind)) and not (kept.has(:headwind) and weather[0] == :headwind)
+}
+
 // Crosswinds are the last to go, since they're what makes the two arms differ.
 fn soften(edit weather: List<Weather>, kept: [Weather], edit rng: random.Rng) {
+  claim weather.size == old weather.size
+  claim every kind in kept {
+    if (old weather).has(kind) { weather.has(kind) }
+  }
+
+  claim every day, kind in weather { kind != :headwind or (old weather)[day] == :headwind }
+
   rough_days = List.filled_by(weather.size, day => day).filter(day => {
     is_last_kept = kept.has(weather[day]) and weather.count(it => it == weather[day]) == 1
     weather[day] != :thermals and not is_last_kept

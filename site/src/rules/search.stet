@@ -20,6 +20,11 @@ const cost_of_leading = 5
 
 // Returns `flown`, followed by a leg for each day of `ahead`.
 pub fn Search.way_home(self, flock: Flock, flown: [Leg], ahead: [Weather]) -> List<Leg>? {
+  claim if result is some(legs) {
+    legs.size == flown.size + ahead.size
+      and every day, weather in ahead { legs[flown.size + day].weather == weather }
+  }
+
   moves = Weather.all.map(weather => moves_in(weather, flock, @formations))
   awkwardness = awkwardness_of(moves[Int(Weather.calm)])
   var trails: List<Trail> = [
