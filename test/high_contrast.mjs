@@ -1,6 +1,7 @@
 #!/usr/bin/env node
 // The game has to be readable in a high-contrast theme, light or dark.
 import { lookAt } from "./support/sight.mjs"
+import { days, dialogs, reach } from "./support/situations.mjs"
 import { checkInChromium } from "./support/tab.mjs"
 
 async function spellAndFlyWaspWin(tab, theme) {
@@ -33,12 +34,51 @@ async function spellAndFlyWaspWin(tab, theme) {
 
 function geese(letters) { return [...letters].map(letter => `#goose-${letter.charCodeAt(0)}`).join() }
 
+const topDialog = "dialog:not(:has(~ dialog))"
+
+// All the text can be read, all the days can be seen, and whatever is chosen stands out from what isn't.
+async function judge(tab, within) {
+  const has = selector => tab.run(it => document.querySelector(it) !== null, `${within} ${selector}`)
+  const sight = await lookAt(tab)
+  const faults = await sight.unreadable(within)
+  for (const state of ["aria-pressed", "aria-current", "aria-selected"]) {
+    if (!await has(`[${state}=true]`)) continue
+    faults.push(...await sight.alike(`${within} [${state}=true]`, `${within} [${state}=false]`))
+  }
+
+  if (await has(".progress li")) faults.push(...await sight.unseen(".progress li"))
+  return faults
+}
+
+// The mouse changes a control's colors.
+async function hoverOverEach(tab, situation, theme, controls) {
+  await reach(tab, situation, { theme })
+  const faults = []
+  for (const control of controls) {
+    await tab.hover(control)
+    faults.push(...await (await lookAt(tab)).unreadable(control))
+  }
+
+  return faults
+}
+
 await checkInChromium(async tab => {
   const faults = []
   for (const theme of ["light", "dark"]) {
+    const note = (name, found) => faults.push(...found.map(fault => `${theme}, ${name}: ${fault}`))
     await tab.open({ theme })
-    await tab.resize(1280, 800, 2)
-    faults.push(...(await spellAndFlyWaspWin(tab, theme)).map(fault => `${theme}, WASP WIN: ${fault}`))
+
+    // No dialog scrolls in a window this tall.
+    await tab.resize(1000, 1500, 1.5)
+    note("WASP WIN", await spellAndFlyWaspWin(tab, theme))
+    for (const [name, situation] of Object.entries({ ...days, ...dialogs })) {
+      await reach(tab, situation, { theme })
+      note(name, await judge(tab, name in dialogs ? topDialog : "#game"))
+    }
+
+    const dayControls = ["#word-west", "#word-east", geese("W"), geese("Y"), ".today .card", ".help", ".primary"]
+    note("hovering", await hoverOverEach(tab, { keys: "wasp win" }, theme, dayControls))
+    note("hovering", await hoverOverEach(tab, dialogs.Flocks, theme, ["#course-waypoints", "#course-snowflake"]))
   }
 
   return faults

@@ -54,10 +54,12 @@ class Tab {
   // Waits until the page has been drawn, and nothing is fading or sliding.
   settle() {
     return this.run(async () => {
+      // A busy button's spinner never ends.
+      const moving = () => document.getAnimations().filter(it => it.effect.getTiming().iterations < Infinity)
       do {
-        for (const animation of document.getAnimations()) animation.finish()
+        for (const animation of moving()) animation.finish()
         await new Promise(requestAnimationFrame)
-      } while (!document.querySelector(".progress") || document.getAnimations().length > 0)
+      } while (!document.querySelector(".progress") || moving().length > 0)
     })
   }
 
