@@ -91,3 +91,11 @@ h1 { margin: 0 auto 0 0; font-size: 1.45rem; font-style: italic; white-space: no
   dialog table { font-size: 0.7rem }
   dialog table tr > :is(th, td) { padding-inline: 3px !important; white-space: normal }
 }
+
+/* In a high-contrast theme, the look gives whatever is chosen the theme's color for chosen text, and
+   stops forcing its colors. So none of our own may be left in it or behind it. */
+@media (forced-colors: active) {
+  #game :is([aria-pressed="true"], [aria-current="true"]) { border-color: ButtonText; background: Highlight }
+  #game :is([aria-pressed="true"], [aria-current="true"]) * { background: none; color: inherit }
+  #game button:disabled { border-color: GrayText; color: GrayText; opacity: 1 }
+}

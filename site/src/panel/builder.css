@@ -125,3 +125,7 @@
   .remark { min-height: 2.4em; font-size: 0.8rem; line-height: 1.2 }
   .actions button { height: 40px; min-height: 0 }
 }
+
+@media (forced-colors: active) {
+  .word[aria-pressed="true"] .letters::after { background: currentColor }
+}

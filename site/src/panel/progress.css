@@ -37,3 +37,10 @@ li.flown { height: 20px; background: var(--gold); color: var(--ink) }
   .progress { padding-block: 0 }
   button { height: 30px; min-height: 0 }
 }
+
+/* A high-contrast theme would take away the backgrounds, which are all that most days have. */
+@media (forced-colors: active) {
+  li { forced-color-adjust: none; outline: 1px solid CanvasText; outline-offset: -1px; background: Canvas }
+  li.today { background: Highlight }
+  li.flown { outline: none }
+}
