@@ -39,6 +39,23 @@ test "POINTY and PAWS can be seen and flown on a small phone, either way up" {
   expect energies(tab) == "12 11 14 5 11 12 13 14 13"
 }
 
+test "WASP WIN can be seen and flown in a nearly square window, today and on the next day's card" {
+  set_time_limit(3m)
+  tab = open_game(is_touch: each(false, true))
+  var found = List<Text>()
+  for number in 1..=2 {
+    plan(tab, number, "wasp win")
+    for (width, height) in [
+      (683, 700), (641, 660), (744, 744), (768, 770), (640, 700), (701, 700),
+    ] {
+      tab.resize(width, height)
+      for part in misfits(tab, width, height) { found.push("{part} at {width}x{height}") }
+    }
+  }
+
+  expect found == []
+}
+
 fn tap_words(tab: BrowserTab, west: Str, east: Str) {
   for goose in west.bytes { tab.tap(goose_key(goose)) }
   tab.tap("Next word")
