@@ -63,9 +63,14 @@ class Tab {
     })
   }
 
-  // Opens the game on this save, with forced colors, in the "light" or the "dark" theme.
+  // Opens the game on this save. `theme` is a high-contrast one, "light" or "dark", or else left out.
   async open({ theme, save = {}, isTouch = false }) {
-    const features = { "forced-colors": "active", "prefers-color-scheme": theme, "prefers-reduced-motion": "reduce" }
+    const features = {
+      "forced-colors": theme ? "active" : "none",
+      "prefers-color-scheme": theme ?? "light",
+      "prefers-reduced-motion": "reduce",
+    }
+
     await this.send("Emulation.setEmulatedMedia", {
       features: Object.entries(features).map(([name, value]) => ({ name, value })),
     })
