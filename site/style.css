@@ -76,7 +76,7 @@ h1 { margin: 0 auto 0 0; font-size: 1.45rem; font-style: italic; white-space: no
 
 /* On the shortest screens, the controls are packed so that a day needs no scrolling. The panel's
    own style sheets have the same query. */
-@media (max-width: 640px) and (max-height: 660px), (max-height: 500px) {
+@media (max-width: 640px) and (max-height: 660px), (max-height: 500px), (orientation: portrait) and (max-height: 660px) {
   :root { --gutter: 8px }
   #game > header { min-height: 37px }
   #game > header button { height: 36px; min-height: 0 }

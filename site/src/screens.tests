@@ -153,8 +153,8 @@ fn misfits(tab: BrowserTab, width: Int, height: Int) -> List<Text> {
 }
 
 const screens: [(Int, Int)] = [
-  (320, 568), (320, 661), (360, 640), (390, 844), (768, 1024), (667, 375), (800, 380), (932, 441),
-  (932, 501), (1024, 621), (1280, 720),
+  (320, 568), (320, 661), (360, 640), (390, 844), (641, 641), (768, 770), (768, 1024), (667, 375),
+  (800, 380), (932, 441), (932, 501), (1024, 621), (1280, 720),
 ]
 
 test "in every situation, on every screen, by mouse or by touch, all of the game fits" {

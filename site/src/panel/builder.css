@@ -99,7 +99,9 @@
   .change { margin: auto; padding: 0; font-size: 1.15rem }
 }
 
-@media (max-width: 640px), (max-height: 620px) {
+/* These are the windows with no room for full-sized controls. An upright one has to stack them
+   under the sky, so it needs more height. The forecast and the reminder have the same query. */
+@media (max-width: 640px), (max-height: 620px), (orientation: portrait) and (max-height: 820px) {
   .builder { gap: 6px }
   .words { grid-template-columns: minmax(0, 1fr) auto minmax(0, 1fr); gap: 4px }
   .swap { grid-area: 1 / 2 }
@@ -117,7 +119,7 @@
   .actions .primary { font-size: 0.9rem }
 }
 
-@media (max-width: 640px) and (max-height: 660px), (max-height: 500px) {
+@media (max-width: 640px) and (max-height: 660px), (max-height: 500px), (orientation: portrait) and (max-height: 660px) {
   .builder { justify-content: space-between; gap: 4px; padding-block: 4px }
   .word, .swap { height: 40px; min-height: 0 }
   .side, .letters, .goose { line-height: 1.15 }

@@ -33,7 +33,7 @@ li.flown { height: 20px; background: var(--gold); color: var(--ink) }
   ol { gap: 1px }
 }
 
-@media (max-width: 640px) and (max-height: 660px), (max-height: 500px) {
+@media (max-width: 640px) and (max-height: 660px), (max-height: 500px), (orientation: portrait) and (max-height: 660px) {
   .progress { padding-block: 0 }
   button { height: 30px; min-height: 0 }
 }
