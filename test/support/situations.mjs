@@ -25,7 +25,7 @@ export const days = {
   "a good plan": { keys: [...everyVerdict, left, left] },
   "the longest remark": { keys: [right, right, right, ..."paint"] },
   "a long word and a dead end in a crosswind": { save: after(3), keys: "pointy pws" },
-  "the widest word": { save: { course: "dragonfly" }, keys: "dragon" },
+  "the widest word": { save: { course: "snowflake" }, keys: "awoken" },
   "a grounded flock": { save: after(8), keys: "on" },
   "the end of the longest route": { save: longestRoute, clicks: [back] },
   "a landing in pencil": { save: longestRoute, clicks: [back, back], keys: [right] },

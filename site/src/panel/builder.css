@@ -108,7 +108,7 @@
   .word { flex-wrap: wrap; grid-column: auto; align-content: center; gap: 0; height: 50px; padding: 0 8px }
   .side { flex-basis: 100%; font-size: 0.6rem; white-space: nowrap }
   .side em { display: inline; margin-left: 0.5em }
-  .letters { font-size: 1.15rem; letter-spacing: 0.04em }
+  .letters { font-size: min(1.15rem, 5vw); letter-spacing: 0.04em }
   .letter { padding: 2px 0 }
   .remark { font-size: 0.85rem; text-align: center }
 }
