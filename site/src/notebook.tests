@@ -1,20 +1,11 @@
 // The notebook, and the awkward geese.
 import test_tabs { BrowserTab, css, role }
 import ./player {
-  card, day, known_way, open_after, open_game, plan, plans, spell, words, worked_on,
+  card, day, entries, known_way, look_up, open_after, open_game, plan, plans, spell, words, worked_on,
 }
 
 with test_tabs
 
-// The texts of these parts of the notebook.
-fn look_up(tab: BrowserTab, selector: Str) -> List<Text> {
-  tab.click("Notebook")
-  texts = tab.texts(css(selector))
-  tab.click("Close")
-  texts
-}
-
-fn entries(tab: BrowserTab) -> Text { look_up(tab, ".entry").join(", ") }
 fn awkward_tallies(tab: BrowserTab) -> List<Text> { look_up(tab, ".leader h3:has(.awkward)") }
 fn marked(tab: BrowserTab) -> Text { tab.texts(css(".goose:has(.awkward) .letter")).join("") }
 

@@ -92,6 +92,16 @@ pub fn plan(tab: BrowserTab, number: Int, letters: Str) {
   spell(tab, letters)
 }
 
+// The texts of these parts of the notebook.
+pub fn look_up(tab: BrowserTab, selector: Str) -> List<Text> {
+  tab.click("Notebook")
+  texts = tab.texts(css(selector))
+  tab.click("Close")
+  texts
+}
+
+pub fn entries(tab: BrowserTab) -> Text { look_up(tab, ".entry").join(", ") }
+
 pub const known_way: [Str] = [
   "ANY ATOP", "IN IOTA", "PAWS POINT", "ON OATS", "NAP NOISY", "SPAWN STY", "TWINS TYPO",
   "WAIST WON", "YIP YAWNS", "STONY SWAP",
