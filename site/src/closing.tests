@@ -1,7 +1,9 @@
 // Reloading or closing the page, with a V that hasn't been saved.
+import random
 import test_tabs { BrowserTab, css }
 import ./player {
-  card, day, energies, entries, fly, open_game, plans, previews, spell, words, worked_on,
+  card, day, energies, entries, fly, look_up, open_game, plan, plans, previews, spell, storage_key,
+  words, worked_on,
 }
 
 with test_tabs
@@ -56,4 +58,92 @@ test "closing a tab doesn't bring back the V that another tab's save has dropped
   second.reload()
   expect day(second) == "Day 2 of 10" and energies(second).starts_with("10 5 ")
   expect plans(second) == "no plan, no plan, no plan, no plan" and entries(second) == "ANY · ATOP"
+}
+
+// Each is some keys, or else a V to spell in place of the one that's there.
+const moves: [Str] = [
+  "WASP WIN", "TOP TAN", "ANY ATOP", "ON OATS", "YAP YI", "right", "right,right", "left", "enter",
+  "/", "backspace", "escape", "?,?,?", "ctrl+z",
+]
+
+fn make_move(tab: BrowserTab, move: Str) {
+  if move.has(' ') {
+    tab.press("escape")
+    spell(tab, move)
+  } else {
+    for key in move.split(',') { tab.press(key) }
+  }
+}
+
+fn either_way_round(v: Str) -> List<Text> {
+  (west, east) = v.cut('/')
+  ["{west} · {east else ""}", "{east else ""} · {west}"]
+}
+
+test "after any moves, two words come back as their card showed them, and less saves nothing" {
+  set_time_limit(4m)
+  var rng = random.new(each(0..4)), tab = open_game()
+  for _ in 0..6 {
+    for _ in 0..3 { make_move(tab, moves[rng.below(moves.size)]) }
+    (today, cards, v, noted) = (day(tab), plans(tab), words(tab), look_up(tab, ".entry"))
+    (saved, chosen_day) = (tab.stored(:local, storage_key), worked_on(tab))
+    is_two_words = tab.count(css(".spelling-word")) == 2
+
+    tab = come_back(tab, Exit.all[rng.below(2)])
+    expect day(tab) == today and worked_on(tab) == "today"
+    if not is_two_words {
+      expect tab.stored(:local, storage_key) == saved
+      continue
+    }
+
+    expect plans(tab) == cards
+    is_new = not either_way_round(v).any(entry => noted.has(entry))
+    gained = if is_new { either_way_round(v)[..1] } else { [] }
+    expect look_up(tab, ".entry").sorted() == (noted + gained).sorted()
+    for _ in 0..3 {
+      if worked_on(tab) != chosen_day { tab.press("right") }
+    }
+
+    expect words(tab) == v
+  }
+}
+
+test "a V that's passed through isn't noted, even if the tab is hidden meanwhile" {
+  first = open_game()
+  spell(first, "any at")
+  first.hide()
+  first.show()
+  spell(first, "op")
+  expect entries(come_back(first, :reload)) == "ANY · ATOP"
+}
+
+const other_saves: [Str] = [
+  `{"course": "snowflake"}`,
+  `{"trips": {"waypoints": {"seed": 2}}}`,
+  `{"trips": {"waypoints": {"days": [{"west": "ANY", "east": "ATOP"}]}}}`,
+  `{"trips": {"waypoints": {"plans": [[1, {"west": "IN", "east": "IOTA"}]]}}}`,
+]
+
+test "whether or not a tab has heard of another's save, it leaves that save as it is when it goes" {
+  set_time_limit(3m)
+  (exit, is_heard) = (each(Exit.all), each(false, true))
+  var tab = open_game()
+  for save in other_saves {
+    tab.store(:local, storage_key, none)
+    plan(tab, 2, "top tan")
+    tab.store(:local, storage_key, save, is_heard: is_heard)
+    tab = come_back(tab, exit)
+    expect tab.stored(:local, storage_key) == save
+  }
+}
+
+test "closing a tab that has only looked at a plan doesn't drop another's V" {
+  set_time_limit(120s)
+  first = open_game()
+  plan(first, 1, "any atop")
+  for key in ["right", "left"] { first.press(key) }
+  second = open_game()
+  plan(second, 2, "in iota")
+  first.close()
+  expect worked_on(second) == "day 2" and words(second) == "IN/IOTA"
 }
