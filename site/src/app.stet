@@ -1,4 +1,5 @@
 // Two Words Flying South. The rules are in rules/, the canvas in sky/ and the controls in panel/.
+import browser
 import icons { Icon }
 import widgets/dialog
 import widgets/tooltips
@@ -26,8 +27,15 @@ type Sheet = flocks | log | notebook | word_book | help
 
 var sheet: Sheet? = none
 
+fn listen() {
+  keys.watch_clicks()
+
+  // A tab that's only hidden saves nothing, since its V may be on the way to another.
+  window.on_pagehide(_ => game.put_away())
+}
+
 view Page() {
-  <main id="game" tabindex="-1" on.keydown={keys.press(event)} on.mount={keys.watch_clicks()}>
+  <main id="game" tabindex="-1" on.keydown={keys.press(event)} on.mount={listen()}>
     <header>
       <h1>"Two Words Flying South"</h1>
       <SheetButton label="Flocks" icon={icons.bird} opens={:flocks}/>

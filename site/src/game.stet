@@ -109,6 +109,11 @@ pub fn work_on(days_ahead: Int) -> ignorable Bool {
 // A day that has only been looked at saves nothing, and so doesn't disturb another tab.
 fn leave_day() -> Bool { @penciled == @trip or keep(@logbook.value, @penciled) }
 
+// For when the page goes. Less than two words is dropped, and doesn't take the day's plan with it.
+pub fn put_away() {
+  if @flock.can_form(@draft.formation) { _ = leave_day() }
+}
+
 // Goes on to the second word, or else flies today's V or pencils in a later day's.
 pub fn proceed() {
   if @is_ready_for_next_word { return switch_side() }

@@ -39,7 +39,7 @@ pub view Help(on.close) {
       " by choosing a day in the forecast, or with Left and Right. Leave a day with two words in its V, and they're "
       "penciled in. Its card says whether that plan is good or refused, as if the earlier plans had been flown, or "
       "unchecked if one of those is missing or refused. A plan never flies itself: when its day comes, it's waiting "
-      "in the V. Going back turns the days undone into plans."
+      "in the V. Going back turns the days undone into plans. Two words in the V are kept if you close the page, too."
     </p>
     <p>
       <strong>"The notebook"</strong>
