@@ -1,6 +1,6 @@
 // What counts as help, how long it lasts, and what the player is told of its cost.
 import test_tabs { BrowserTab, css, role }
-import ./player { day, fly, known_way, open_after, open_game, storage_key }
+import ./player { day, fly, known_way, open_after, open_game, remark, storage_key, worked_on }
 import ./rules/samples { wasteful_days }
 
 with test_tabs
@@ -130,4 +130,24 @@ test "on a touch screen, Hint shows its cost until that's paid, and again in new
   expect not tab.is_visible("Costs a feather")
   for target in ["Flocks", "New weather"] { tab.tap(target) }
   expect tab.is_visible("Costs a feather")
+}
+
+const grounded_remark = "The flock is grounded. No two words can carry all nine today."
+
+test "while the flock is grounded, the ? key only returns to today, and costs no feather" {
+  set_time_limit(3m)
+  tab = open_game()
+  fly(tab, wasteful_days)
+  tab.press("?")
+  expect remark(tab) == grounded_remark
+  for key in ["right", "?"] { tab.press(key) }
+  expect worked_on(tab) == "today" and remark(tab) == grounded_remark
+
+  for _ in wasteful_days { tab.click("Go back a day") }
+  for words in known_way {
+    tab.press("escape")
+    fly(tab, [words])
+  }
+
+  expect tab.is_visible("Your flock has 70 energy, and his had 70") and feathers(tab) == 3
 }
