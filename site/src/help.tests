@@ -1,6 +1,9 @@
 // What counts as help, how long it lasts, and what the player is told of its cost.
 import test_tabs { BrowserTab, css, role }
-import ./player { day, fly, known_way, open_after, open_game, remark, storage_key, worked_on }
+import ./keys
+import ./player {
+  day, fly, known_way, open_after, open_game, remark, storage_key, store_journey, worked_on,
+}
 import ./rules/samples { wasteful_days }
 
 with test_tabs
@@ -150,4 +153,25 @@ test "while the flock is grounded, the ? key only returns to today, and costs no
   }
 
   expect tab.is_visible("Your flock has 70 energy, and his had 70") and feathers(tab) == 3
+}
+
+// The flock has just set out, or has lost its way, or is grounded, or is home.
+const journeys: [[Str]] = [wasteful_days[..1], wasteful_days[..7], wasteful_days, known_way]
+
+test "a key costs a feather exactly when it stands for a Hint button that's showing that cost" {
+  set_time_limit(5m)
+  (days, is_ahead) = (each(journeys), each(false, true))
+  tab = open_game()
+  var mispriced = List<Text>()
+  for command in keys.commands {
+    store_journey(tab, days, :waypoints, 1)
+    tab.reload()
+    if is_ahead { tab.press("right") }
+    is_offered = tab.is_visible("Hint") and tab.has_text("Hint", "Costs a feather")
+    tab.press(command.keys.replace("mod", "ctrl"))
+    has_paid = (tab.stored(:local, storage_key) else "").contains(`"was_helped":true`)
+    if has_paid != (command.id == :hint and is_offered) { mispriced.push(command.keys) }
+  }
+
+  expect mispriced == []
 }
