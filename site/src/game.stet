@@ -145,6 +145,10 @@ pub fn go_back_a_day() {
 pub fn give_hint() {
   if @journey.is_home() or not work_on(0) { return }
   @flight = none
+  @notice = none
+
+  // The coach says this for free, and there's no more to tell.
+  if @is_grounded { return }
   hint = advice.hint_for(@journey, @hinted_way, @hints_today + 1) else {
     if not accept_help() { return }
     @is_lost = true
