@@ -249,6 +249,36 @@ test "a player who flies the hinted V still gets a hint after a reload or anothe
   expect day(tab) == "Day 6 of 10" and remark(tab).starts_with("The old gander would let ")
 }
 
+test "a hinted V that's flown again after the same days still has a hint after it, all the way home" {
+  set_time_limit(4m)
+  is_started_over = each(false, true)
+  tab = open_after(narrow_days, course: :nightjars)
+  for _ in 0..3 { tab.click("Hint") }
+  expect words(tab) == "IT/INS"
+  tab.click("Fly")
+  if is_started_over {
+    for target in ["Flocks", "Start over", "Go back"] { tab.click(target) }
+  } else {
+    for _ in 0..5 { tab.click("Go back a day") }
+    tab.click("Hint")
+  }
+
+  tab.click("Clear")
+  tab.reload()
+  for v in narrow_days + ["IT INS"] {
+    tab.press("escape")
+    fly(tab, [v])
+  }
+
+  tab.click("Hint")
+  expect day(tab) == "Day 6 of 10" and remark(tab) == "The old gander would let J lead today."
+  for _ in 0..5 {
+    for key in ["?", "?", "?", "enter"] { tab.press(key) }
+  }
+
+  expect tab.is_visible("All nine are home")
+}
+
 test "going back, by a day or to the wrong turn, keeps the days on the last hint's way" {
   set_time_limit(120s)
   clicks = each("Go back a day", "Find the wrong turn, Go back")
