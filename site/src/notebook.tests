@@ -1,7 +1,8 @@
 // The notebook, and the awkward geese.
 import test_tabs { BrowserTab, css, role }
 import ./player {
-  card, day, entries, known_way, look_up, open_after, open_game, plan, plans, spell, words, worked_on,
+  card, day, entries, known_way, look_up, open_after, open_game, plan, plans, spell, words,
+  worked_on,
 }
 
 with test_tabs

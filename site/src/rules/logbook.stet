@@ -45,6 +45,12 @@ pub fn Logbook.notebook_on(self, course: Course) -> List<Words> {
   noting(@notebooks.get(course.name) else [], @trip_on(course).days)
 }
 
+// The days of each way that this flock's hints can go on from.
+pub fn Logbook.hinted_ways_on(self, course: Course) -> List<List<Words>> {
+  latest = @trip_on(course).hinted_days
+  if latest.is_empty() { [] } else { [latest] }
+}
+
 // A V and its mirror count as one.
 pub fn lists(entries: [Words], words: Words) -> Bool {
   entries.has(words) or entries.has(Words { west: words.east, east: words.west })
@@ -98,6 +104,12 @@ pub fn Logbook.keep(edit self, seen: Logbook, trip: Trip) -> Bool {
   claim every course: Course {
     spec before = (old self).trip_on(course)
     if before.was_helped and @trip_on(course).seed == before.seed { @trip_on(course).was_helped }
+  }
+
+  // Nor is any way that has been hinted.
+  claim every course: Course {
+    @trip_on(course).seed != (old self).trip_on(course).seed
+      or every days in (old self).hinted_ways_on(course) { @hinted_ways_on(course).has(days) }
   }
 
   // A notebook loses nothing, lists no V twice, and gains just the days and plans that are saved.
