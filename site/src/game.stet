@@ -20,7 +20,7 @@ pub live trip = @logbook.value.trip_on(@course)
 live seed = @trip.seed
 live route = @course.route(@seed)
 pub live journey = @trip.resume(@route)
-live hinted_way = @trip.hinted_way(@route)
+live hinted_ways = @logbook.value.hinted_ways_on(@course)
 
 // How many days after today is the one that's being worked on.
 var ahead: Size = 0
@@ -149,7 +149,7 @@ pub fn give_hint() {
 
   // The coach says this for free, and there's no more to tell.
   if @is_grounded { return }
-  hint = advice.hint_for(@journey, @hinted_way, @hints_today + 1) else {
+  hint = advice.hint_for(@journey, @hinted_ways, @hints_today + 1) else {
     if not accept_help() { return }
     @is_lost = true
     @notice = Remark { text: "The old gander can't see a way home from here.", tone: :bad }
@@ -165,7 +165,7 @@ pub fn give_hint() {
 // The player has been asked first, so `seen` is the logbook that the question was about.
 pub fn find_the_wrong_turn(seen: Logbook) {
   if not keep(seen, @penciled.after_help(@route)) { return }
-  hopeful_days = advice.last_hopeful(@journey, @hinted_way).flown.size
+  hopeful_days = advice.last_hopeful(@journey, @hinted_ways).flown.size
   if not go_on_from(@trip.after_going_back(@journey, hopeful_days)) { return }
   @notice = Remark { text: "The old gander can see a way home from day {@journey.flown.size + 1}." }
 }

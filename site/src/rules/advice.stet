@@ -1,10 +1,11 @@
 // Hints: a way home from wherever the player has got to.
 import ./coach { Remark, hint }
+import ./course { Course }
 import ./draft { Draft }
 import ./flock { formations_of }
 import ./formation { Formation }
 import ./journey { Journey }
-import ./logbook { Trip, a_recorded_journey_is_resumed_exactly, are_words_of }
+import ./logbook { Logbook, Trip, Words, are_words_of, way_from, words_of }
 import ./route { Leg, Route }
 import ./search { Search }
 
@@ -21,15 +22,36 @@ pub fn continues(way: Route, journey: Journey) -> Bool {
     and way.known_way[..journey.flown.size] == journey.flown
 }
 
-// Returns a route whose known way goes on from here. The search is fallible, so a way that it has
-// found once is passed back as `earlier`, and a player who follows it is never left stranded.
-pub fn way_on(journey: Journey, earlier: Route?) -> Route? {
+// Whether one of these saved ways goes on from here.
+spec fn any_continues(hinted: [List<Words>], journey: Journey) -> Bool {
+  any days in hinted {
+    way_from(days, journey.route) is some(way) and continues(way, journey)
+  }
+}
+
+fn first_that_continues(hinted: [List<Words>], journey: Journey) -> Route? {
   claim if result is some(way) { continues(way, journey) }
-  claim if journey.flown.is_empty() { result is not none }
-  claim if earlier is some(way) and continues(way, journey) { result is not none }
+  claim (result is not none) == any_continues(hinted, journey)
+
+  flown = words_of(journey.flown)
+  for days in hinted {
+    // Comparing the words is much quicker than flying them.
+    if days.size < flown.size or days[..flown.size] != flown { continue }
+    if way_from(days, journey.route) is some(way) and continues(way, journey) { return way }
+  }
+
+  none
+}
+
+// Returns a route whose known way goes on from here. The search is fallible, so the ways that it
+// has found before are passed back as `hinted`, and a player who follows one is never left
+// stranded.
+pub fn way_on(journey: Journey, hinted: [List<Words>]) -> Route? {
+  claim if result is some(way) { continues(way, journey) }
+  claim if journey.flown.is_empty() or any_continues(hinted, journey) { result is not none }
 
   if continues(journey.route, journey) { return journey.route }
-  if earlier is some(way) and continues(way, journey) { return way }
+  if first_that_continues(hinted, journey) is some(way) { return way }
 
   flock = journey.route.flock
   way = try (search_with(flock.everyday_words, journey) else search_with(flock.words, journey))
@@ -45,14 +67,13 @@ fn search_with(words: [Text], journey: Journey) -> Route? {
   way
 }
 
-// `draft` is what the player is shown, and `way` is to be saved, and passed back for the next hint.
+// `draft` is what the player is shown, and `way` is to be saved, and passed back for later hints.
 pub data Hint { way: Route, draft: Draft, remark: Remark }
 
 // Today's hints are numbered from 1. Returns none if no way home is found.
-pub fn hint_for(journey: Journey, earlier: Route?, number: Int) -> Hint? {
+pub fn hint_for(journey: Journey, hinted: [List<Words>], number: Int) -> Hint? {
   require not journey.is_home() and number >= 1
-  claim if earlier is some(way) and continues(way, journey) { result is not none }
-  claim if journey.flown.is_empty() { result is not none }
+  claim if journey.flown.is_empty() or any_continues(hinted, journey) { result is not none }
 
   // Each hint shows a part of the way's next V, and the third shows one that can be flown.
   claim if result is some(given) {
@@ -64,25 +85,25 @@ pub fn hint_for(journey: Journey, earlier: Route?, number: Int) -> Hint? {
       and (number < 3 or (shown == next and journey.refusal(shown) is none))
   }
 
-  way = try way_on(journey, earlier)
+  way = try way_on(journey, hinted)
   proof advice_can_be_flown(way, journey)
   (draft, remark) = hint(way.known_way[journey.flown.size].formation, number)
   Hint { way, draft, remark }
 }
 
 // The journey as it stood on the latest day from which a way home can be found.
-pub fn last_hopeful(journey: Journey, earlier: Route?) -> Journey {
+pub fn last_hopeful(journey: Journey, hinted: [List<Words>]) -> Journey {
   claim identical(result.route, journey.route)
   claim result.flown.size <= journey.flown.size
     and result.flown == journey.flown[..result.flown.size]
-  claim way_on(result, earlier) is not none
+  claim way_on(result, hinted) is not none
   claim every days in result.flown.size + 1..=journey.flown.size {
-    way_on(journey.rewound_to(days), earlier) is none
+    way_on(journey.rewound_to(days), hinted) is none
   }
 
   for days in reverse 1..=journey.flown.size {
     rewound = journey.rewound_to(days)
-    if way_on(rewound, earlier) is not none { return rewound }
+    if way_on(rewound, hinted) is not none { return rewound }
   }
 
   journey.rewound_to(0)
@@ -117,36 +138,39 @@ pub proof fn advice_never_runs_out(way: Route, today: Journey, tomorrow: Journey
 }
 
 // A way that has been saved is read back as the same way.
-proof fn a_hinted_way_reads_back(saved: Trip, way: Route, journey: Journey) {
-  require continues(way, journey) and are_words_of(saved.hinted_days, way.known_way)
-  claim saved.hinted_way(journey.route) == way
+proof fn a_hinted_way_reads_back(days: [Words], way: Route, journey: Journey) {
+  require continues(way, journey) and are_words_of(days, way.known_way)
+  claim way_from(days, journey.route) == way
 
-  spec hinted = Trip { days: saved.hinted_days }.resume(journey.route)
+  spec hinted = Trip { days }.resume(journey.route)
 
   // Each day that's read back is the way's own, and the next is never refused, so all are read.
   prove every day in 0..hinted.flown.size { hinted.flown[day] == way.known_way[day] }
   if not hinted.is_home() { advice_can_be_flown(way, hinted) }
 }
 
-// The harm: a player flies what the old gander says, and he then can't see a way. A reload leaves
-// nothing but the save, so the next hint has to come from that alone.
+// The harm: a player flies a V that the old gander has hinted, after the same days, and he then
+// can't see a way. `later` is the logbook at any time since, and by the claims of `Logbook.keep` it
+// has the hint's way until the weather changes.
 pub proof fn a_hinted_player_is_never_stranded(
   trip: Trip,
   today: Journey,
-  earlier: Route?,
+  hinted: [List<Words>],
+  number: Int,
+  later: Logbook,
+  course: Course,
   tomorrow: Journey,
 ) {
   require not today.is_home() and not tomorrow.is_home() and tomorrow.route == today.route
+  require number >= 1
 
-  claim if hint_for(today, earlier, 3) returns some(given)
-      and today.today() is some(weather)
-      and tomorrow.flown == today.flown + [Leg { weather, formation: given.draft.formation }]
-      and trip.after_hint(given.way).recording(tomorrow) returns saved
-      and hint_for(saved.resume(today.route), saved.hinted_way(today.route), 1) returns next {
+  claim if hint_for(today, hinted, number) returns some(given)
+      and later.hinted_ways_on(course).has(trip.after_hint(given.way).hinted_days)
+      and tomorrow.flown == today.flown + [given.way.known_way[today.flown.size]]
+      and hint_for(tomorrow, later.hinted_ways_on(course), 1) returns next {
     next is not none
   }
 
-  given = hint_for(today, earlier, 3) else return
-  a_recorded_journey_is_resumed_exactly(trip.after_hint(given.way), tomorrow)
-  a_hinted_way_reads_back(trip.after_hint(given.way).recording(tomorrow), given.way, today)
+  given = hint_for(today, hinted, number) else return
+  a_hinted_way_reads_back(trip.after_hint(given.way).hinted_days, given.way, today)
 }

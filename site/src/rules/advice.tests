@@ -12,18 +12,18 @@ fn after(route: Route, days: [Str]) -> Journey {
 }
 
 test "on the known way, the advice is the known way" {
-  expect way_on(after(ten_day_route(), ["SPINY STOW"]), none) == ten_day_route()
+  expect way_on(after(ten_day_route(), ["SPINY STOW"]), []) == ten_day_route()
 }
 
 test "off the known way, following the advice leads home" (course: Course, first: u16) {
   var journey = Journey(course.route(1))
   formations = formations_of(journey.route.flock.words)
   journey.fly(formations[Int(first) * 37 % formations.size])
-  journey = last_hopeful(journey, none)
-  var way: Route? = none
+  journey = last_hopeful(journey, [])
+  var hinted = List<List<Words>>()
   while not journey.is_home() {
-    way = way_on(journey, way)
-    legs = way?.known_way else panic("the advice ran out")
+    legs = way_on(journey, hinted)?.known_way else panic("the advice ran out")
+    hinted = [words_of(legs)]
     journey.fly(legs[journey.flown.size].formation)
   }
 
@@ -41,13 +41,13 @@ test "wherever a player strays to, there's a way on from the wrong turn" (
     journey.fly(formations[rng.below(formations.size)]) catch _ { continue }
   }
 
-  expect way_on(last_hopeful(journey, none), none) is not none
+  expect way_on(last_hopeful(journey, []), []) is not none
 }
 
 test "a wasted day leaves no way on, and going back finds the last day that had one" {
   journey = after(Course.waypoints.route(1), wasteful_days[..7])
-  expect way_on(journey, none) is none
-  expect last_hopeful(journey, none).flown.size == 5
+  expect way_on(journey, []) is none
+  expect last_hopeful(journey, []).flown.size == 5
 }
 
 test "the flock is grounded only when no V at all can be flown" {
@@ -58,8 +58,20 @@ test "the flock is grounded only when no V at all can be flown" {
 // The page's tests of a hinted way rely on this. If a new word breaks it, find other narrow days.
 test "after the narrow days, only the hinted way can tell that its next day wasn't a wrong turn" {
   route = Course.nightjars.route(1)
-  hinted = way_on(after(route, narrow_days), none)
+  way = way_on(after(route, narrow_days), []) else panic("these days have a way")
   strayed = after(route, narrow_days + ["IT INS", "GAS GIN"])
-  expect last_hopeful(strayed, hinted).flown.size == 5
-  expect last_hopeful(strayed, none).flown.size == 4
+  expect last_hopeful(strayed, [words_of(way.known_way)]).flown.size == 5
+  expect last_hopeful(strayed, []).flown.size == 4
+}
+
+test "of two hinted ways that both go on from here, the latest is given" {
+  route = Course.waypoints.route(1)
+  ways = ["TOP TAN", "ON OATS"].map(second => {
+    way_on(after(route, ["WASP WIN", second]), []) else panic("these days have a way")
+  })
+
+  (latest, earlier) = each((ways[0], ways[1]), (ways[1], ways[0]))
+  hinted = [words_of(latest.known_way), words_of(earlier.known_way)]
+  expect way_on(after(route, ["WASP WIN"]), hinted) == latest
+  expect way_on(after(route, ["WASP WIN", "ON OATS"]), hinted) == ways[1]
 }

@@ -21,7 +21,7 @@ pub data Trip is Json {
   // Whether `days` got home before the first help was taken, so that it doesn't count against them.
   landed_before_help: Bool = false,
   best: Feathers = 0,
-  // Every day of the way that the last hint came from, since the search may not find it again.
+  // Every day of the way that the last hint came from. `Logbook.keep` adds it to the earlier ones.
   hinted_days: List<Words> = [],
   // The V that's planned for each day, counting from 0. That of a day already flown isn't used.
   plans: Map<Int, Words> = Map(),
@@ -32,6 +32,7 @@ pub type Logbook {
   pub course: Course = :waypoints,
   trips: Map<Text, Trip> = Map(),
   notebooks: Map<Text, List<Words>> = Map(),
+  hinted_ways: Map<Text, List<List<Words>>> = Map(),
 }
 
 pub Logbook is Json
@@ -45,10 +46,23 @@ pub fn Logbook.notebook_on(self, course: Course) -> List<Words> {
   noting(@notebooks.get(course.name) else [], @trip_on(course).days)
 }
 
-// The days of each way that this flock's hints can go on from.
+// The days of every way that has been hinted in this flock's weather, with the latest first. An old
+// save has only its trip's.
 pub fn Logbook.hinted_ways_on(self, course: Course) -> List<List<Words>> {
+  if @hinted_ways.get(course.name) is some(ways) { return ways }
   latest = @trip_on(course).hinted_days
   if latest.is_empty() { [] } else { [latest] }
+}
+
+fn putting_first(latest: List<Words>, ways: [List<Words>]) -> List<List<Words>> {
+  claim every days: List<Words> {
+    result.has(days) == (ways.has(days) or (days == latest and not latest.is_empty()))
+  }
+
+  claim latest.is_empty() or result.first() == latest
+
+  if latest.is_empty() { return ways }
+  [latest] + ways.filter(days => days != latest)
 }
 
 // A V and its mirror count as one.
@@ -112,6 +126,18 @@ pub fn Logbook.keep(edit self, seen: Logbook, trip: Trip) -> Bool {
       or every days in (old self).hinted_ways_on(course) { @hinted_ways_on(course).has(days) }
   }
 
+  // The trip's own way joins them, and in new weather it's the only one.
+  claim if result {
+    every days in @hinted_ways_on(@course) {
+      days == trip.hinted_days
+        or (trip.seed == replaced.seed and (old self).hinted_ways_on(@course).has(days))
+    }
+  }
+
+  claim if result and not trip.hinted_days.is_empty() {
+    @hinted_ways_on(@course).first() == trip.hinted_days
+  }
+
   // A notebook loses nothing, lists no V twice, and gains just the days and plans that are saved.
   claim every course: Course {
     spec (before, after) = ((old self).notebook_on(course), @notebook_on(course))
@@ -126,6 +152,8 @@ pub fn Logbook.keep(edit self, seen: Logbook, trip: Trip) -> Bool {
   @notebooks[@course.name] = noting(@notebook_on(@course), trip.days + trip.plans.values())
   earlier = @trip_on(@course)
   was_helped = trip.was_helped or (earlier.was_helped and trip.seed == earlier.seed)
+  ways = if trip.seed == earlier.seed { @hinted_ways_on(@course) } else { [] }
+  @hinted_ways[@course.name] = putting_first(trip.hinted_days, ways)
   @trips[@course.name] = Trip { ..trip, was_helped, best: max(trip.best, earlier.best) }
   true
 }
@@ -150,7 +178,7 @@ pub fn Words.formed_by(self, flock: Flock) -> Formation? {
   if flock.can_form(formation) { formation } else { none }
 }
 
-fn words_of(legs: [Leg]) -> List<Words> { legs.map(leg => Words.of(leg.formation)) }
+pub fn words_of(legs: [Leg]) -> List<Words> { legs.map(leg => Words.of(leg.formation)) }
 
 // Stops at the first day that can't be flown, as after a word has been dropped from the lists.
 pub fn Trip.resume(self, route: Route) -> Journey {
@@ -306,9 +334,9 @@ pub fn Trip.after_hint(self, way: Route) -> Trip {
   Trip { ..self, was_helped: true, hinted_days: words_of(way.known_way) }
 }
 
-// The hinted days are flown again, as the player's are, and count only if they get home.
-pub fn Trip.hinted_way(self, route: Route) -> Route? {
-  hinted = Trip { days: @hinted_days }.resume(route)
+// A way's days are flown again, as the player's are, and count only if they get home.
+pub fn way_from(days: [Words], route: Route) -> Route? {
+  hinted = Trip { days }.resume(route)
   if hinted.is_home() { Route.checked(route.flock, hinted.flown) } else { none }
 }
 
@@ -317,7 +345,7 @@ pub proof fn a_logbook_reads_back(logbook: Logbook) {
   claim json.try_decode<Logbook>(json.encode(logbook)) == logbook
 }
 
-// If the seed is the same, `Logbook.keep` carries the help over.
+// If the seed is the same, `Logbook.keep` carries the help and the hinted ways over.
 pub fn Trip.restarted(self, seed: Int) -> Trip {
   claim result.seed == seed and result.days.is_empty() and not result.was_helped
   claim result.plans.is_empty()

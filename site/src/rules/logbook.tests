@@ -16,15 +16,14 @@ test "a damaged day ends the journey there" (west: Text, east: Text) {
   expect Trip { days }.resume(ten_day_route()).flown == ten_legs()[..2]
 }
 
-test "a hinted way is read back only if all of it can be flown, and starting over forgets it" {
+test "a hinted way is read back only if all of it can be flown" {
   route = ten_day_route()
-  hinted = Trip {}.after_hint(route)
-  expect hinted.hinted_way(route) == route and hinted.restarted(1) == Trip {}
-  expect Trip {}.hinted_way(route) is none
-  expect Trip { hinted_days: known_days()[..9] }.hinted_way(route) is none
+  expect way_from(Trip {}.after_hint(route).hinted_days, route) == route
+  expect way_from([], route) is none
+  expect way_from(known_days()[..9], route) is none
 
   // S can't lead on each of the first two days.
-  expect Trip { hinted_days: List.filled(10, known_days()[0]) }.hinted_way(route) is none
+  expect way_from(List.filled(10, known_days()[0]), route) is none
 }
 
 test "feathers are for getting home, for needing no help, and for matching the known way" {
@@ -108,4 +107,21 @@ test "an old save's notebook begins with its days, and keeps them when the days 
   expect notes(logbook, :waypoints) == "SPINY STOW, WON WAITS"
   save(edit logbook, Trip {})
   expect notes(logbook, :waypoints) == "SPINY STOW, WON WAITS"
+}
+
+test "each hinted way is kept once, with the latest first, until the weather changes" {
+  (first, second) = (known_days(), known_days()[..9] + [Words { west: "IN", east: "IT" }])
+
+  // An old save has just its last hint's way.
+  var logbook = Logbook { trips: Map.of([Trip { hinted_days: first }], it => ("waypoints", it)) }
+  expect logbook.hinted_ways_on(:waypoints) == [first]
+  for _ in 0..2 { save(edit logbook, Trip { hinted_days: second }) }
+  expect logbook.hinted_ways_on(:waypoints) == [second, first]
+  save(edit logbook, logbook.trip_on(:waypoints).restarted(1))
+  expect logbook.hinted_ways_on(:waypoints) == [second, first]
+  save(edit logbook, Trip { hinted_days: first })
+  expect logbook.hinted_ways_on(:waypoints) == [first, second]
+  expect logbook.hinted_ways_on(:lakefront) == []
+  save(edit logbook, logbook.trip_on(:waypoints).restarted(2))
+  expect logbook.hinted_ways_on(:waypoints) == []
 }
