@@ -48,7 +48,8 @@ fn first_that_continues(hinted: [List<Words>], journey: Journey) -> Route? {
 // stranded.
 pub fn way_on(journey: Journey, hinted: [List<Words>]) -> Route? {
   claim if result is some(way) { continues(way, journey) }
-  claim if journey.flown.is_empty() or any_continues(hinted, journey) { result is not none }
+  claim if journey.flown.is_empty() { result is not none }
+  claim if any_continues(hinted, journey) { result is not none }
 
   if continues(journey.route, journey) { return journey.route }
   if first_that_continues(hinted, journey) is some(way) { return way }
@@ -73,7 +74,8 @@ pub data Hint { way: Route, draft: Draft, remark: Remark }
 // Today's hints are numbered from 1. Returns none if no way home is found.
 pub fn hint_for(journey: Journey, hinted: [List<Words>], number: Int) -> Hint? {
   require not journey.is_home() and number >= 1
-  claim if journey.flown.is_empty() or any_continues(hinted, journey) { result is not none }
+  claim if any_continues(hinted, journey) { result is not none }
+  claim if journey.flown.is_empty() { result is not none }
 
   // Each hint shows a part of the way's next V, and the third shows one that can be flown.
   claim if result is some(given) {
