@@ -1,6 +1,7 @@
 import test_tabs { css, role }
 import ./player {
-  day, energies, fly, goose_key, known_way, open_after, open_game, previews, remark, spell, words,
+  day, energies, fly, goose_key, known_way, open_after, open_game, press_each, previews, remark,
+  spell, words,
 }
 
 with test_tabs
@@ -62,6 +63,27 @@ test "the buttons alone can play a day, and Enter after a click flies" {
   expect words(tab) == "TOP/TAN"
   tab.press("enter")
   expect day(tab) == "Day 2 of 10"
+}
+
+test "Up and Down choose the arm, and the arms wait for a new leader when theirs is taken out" {
+  tab = open_game()
+  press_each(tab, ["t", "down", "a", "n", "up", "o", "p"])
+  expect words(tab) == "TOP/TAN" and previews(tab) == "10 11 10 12 11 10 12 5 10"
+  tab.click(goose_key('T'))
+  expect words(tab) == "/" and tab.is_disabled("Fly")
+  expect previews(tab) == "10 11 10 12 11 10 12 10 10"
+  tab.press("s")
+  expect words(tab) == "SOP/SAN" and remark(tab) == "SAN isn't a word yet."
+}
+
+test "the reminder names the last goose that has yet to lead, and then says that all have" {
+  set_time_limit(120s)
+  tab = open_game()
+  fly(tab, known_way[..8])
+  expect tab.is_visible("Give each a turn in front:")
+    and tab.texts(css(".reminder strong")) == ["Y"]
+  fly(tab, ["YIP YAWNS"])
+  expect tab.is_visible("Every goose has had its turn.") and tab.count(css(".reminder strong")) == 0
 }
 
 test "a button that was reached by the keyboard keeps Enter" {

@@ -2,8 +2,8 @@
 import random
 import test_tabs { BrowserTab, css }
 import ./player {
-  card, day, energies, entries, fly, look_up, open_game, plan, plans, previews, spell, storage_key,
-  words, worked_on,
+  card, day, energies, entries, fly, look_up, open_game, plan, plans, previews, remark, spell,
+  storage_key, words, worked_on,
 }
 
 with test_tabs
@@ -35,6 +35,16 @@ test "the last of three plans is kept, though its day was never left" {
   expect entries(tab) == "ANY · ATOP, PAWS · POINT, IN · IOTA"
   tab.click(card(3))
   expect previews(tab) == "11 7 11 7 12 7 13 15 12"
+}
+
+test "a refused V is kept by a reload too, and is noted once however many days it's planned for" {
+  set_time_limit(120s)
+  tab = open_game()
+  for number in 1..=3 { plan(tab, number, "wasp win") }
+  tab.reload()
+  expect plans(tab) == "W good, W good, W refused, no plan" and entries(tab) == "WASP · WIN"
+  tab.click(card(3))
+  expect remark(tab) == "W is too tired to lead on day 3."
 }
 
 test "less than two words is dropped by a reload, and the day's plan is still waiting" {

@@ -2,7 +2,8 @@
 import test_tabs { BrowserTab, css, role }
 import ./keys
 import ./player {
-  day, fly, known_way, open_after, open_game, remark, storage_key, store_journey, worked_on,
+  click_each, day, fly, known_way, open_after, open_game, remark, storage_key, store_journey,
+  worked_on,
 }
 import ./rules/samples { wasteful_days }
 
@@ -73,6 +74,18 @@ test "a hint outlasts Start over, and New weather clears it" {
   }
 
   expect tab.is_visible("Open the book") and tab.count(css("dd")) == 0
+}
+
+test "a look at the old gander's words at home outlasts Start over, which asks nothing there" {
+  set_time_limit(4m)
+  tab = open_game()
+  fly(tab, known_way[..9] + ["SO SAT"])
+  click_each(tab, ["Flight log", "Show his words", "Close", "Flocks", "Start over"])
+  expect tab.count(role(:dialog)) == 0 and day(tab) == "Day 1 of 10"
+  expect tab.is_visible("Hint") and not tab.is_visible("Costs a feather")
+  fly(tab, known_way)
+  expect tab.is_visible("Your flock has 70 energy, and his had 70")
+  expect tab.is_visible("You had help this time") and best(tab) == 2
 }
 
 // The player has flown neither of the old gander's last two words.

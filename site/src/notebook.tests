@@ -1,8 +1,8 @@
 // The notebook, and the awkward geese.
 import test_tabs { BrowserTab, css, role }
 import ./player {
-  card, day, entries, known_way, look_up, open_after, open_game, plan, plans, spell, words,
-  worked_on,
+  card, click_each, day, entries, fly, known_way, look_up, open_after, open_game, plan, plans,
+  previews, spell, words, worked_on,
 }
 
 with test_tabs
@@ -66,6 +66,18 @@ test "a hinted V is noted once it's flown, and the rest of the hint's way never 
   (tab, other) = (open_game(), open_game())
   for key in ["?", "?", "?", "enter", "?", "?", "right"] { tab.press(key) }
   expect entries(tab) == "ANY · ATOP" and entries(other) == "ANY · ATOP"
+}
+
+test "choosing an entry replaces an unsaved V without noting it" {
+  set_time_limit(120s)
+  tab = open_game()
+  fly(tab, ["WASP WIN"])
+  spell(tab, "top tan")
+  click_each(tab, ["Notebook", "WASP · WIN"])
+  expect words(tab) == "WASP/WIN" and previews(tab) == "1 11 10 15 10 11 13 10 13"
+  expect entries(tab) == "WASP · WIN"
+  tab.reload()
+  expect entries(tab) == "WASP · WIN"
 }
 
 test "an awkward goose is marked until it has led, as of the day that's shown" {

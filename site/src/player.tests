@@ -43,6 +43,14 @@ pub fn store_journey(tab: BrowserTab, days: [Str], course: Course, seed: Int) {
   tab.store(:local, storage_key, save.replace("DAYS", saved_days.join(",")))
 }
 
+pub fn click_each(tab: BrowserTab, targets: [Str]) {
+  for target in targets { tab.click(target) }
+}
+
+pub fn press_each(tab: BrowserTab, keys: [Str]) {
+  for key in keys { tab.press(key) }
+}
+
 pub fn spell(tab: BrowserTab, letters: Str) {
   for key in letters.lower_ascii().chars {
     tab.press(if key == ' ' { "space" } else { "{key}" })

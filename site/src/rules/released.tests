@@ -12,6 +12,9 @@ const released_words: Str = embed "released/words.txt"
 // A save with a finished journey on each course.
 pub const released_logbook: Str = embed "released/logbook.json"
 
+// A save of WAYPOINTS after WASP WIN and the hinted ANY ATOP, with ON OATS planned for day 5.
+pub const released_save_in_play: Str = embed "released/save_in_play.json"
+
 table initial_of(weather: Weather) -> Str {
   :calm      => "c"
   :tailwind  => "t"
