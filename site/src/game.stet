@@ -5,9 +5,10 @@ import ./rules/coach { Remark, Spelling, remark_on, remark_on_slip, spelling }
 import ./rules/course { Course, first_headwind_seed }
 import ./rules/draft { Draft, Slip }
 import ./rules/formation { Formation, Goose, Place, Side }
-import ./rules/logbook { Logbook, Trip }
+import ./rules/logbook { Logbook }
 import ./rules/notebook { tallies_of }
 import ./rules/outlook { Outlook, cards_for }
+import ./rules/trip { Trip }
 import ./sky/scene { Scene }
 
 // Another tab may be flying the same journey, so what it saves begins a new day here too.

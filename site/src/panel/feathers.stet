@@ -1,5 +1,5 @@
 import icons { Icon }
-import ../rules/logbook { most_feathers }
+import ../rules/score { most_feathers }
 
 pub view Feathers(count: Int) {
   <span class="feathers" role="img" aria-label="{count} of {most_feathers} feathers">

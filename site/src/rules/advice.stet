@@ -5,9 +5,11 @@ import ./draft { Draft }
 import ./flock { formations_of }
 import ./formation { Formation }
 import ./journey { Journey }
-import ./logbook { Logbook, Trip, Words, are_words_of, way_from, words_of }
+import ./logbook { Logbook }
 import ./route { Leg, Route }
 import ./search { Search }
+import ./trip { Trip, way_from }
+import ./words { Words, are_words_of, words_of }
 
 const search_width = 60
 

@@ -1,6 +1,6 @@
 import ./course { Course }
-import ./logbook { Trip }
 import ./samples { ten_day_route, ten_legs, v }
+import ./trip { Trip }
 
 // What's said when these letters are typed, after some days of the sample route's known way.
 fn said(days: Size, letters: Str) -> Text {

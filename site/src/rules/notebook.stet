@@ -1,9 +1,34 @@
-// How many Vs each goose can lead, which geese are awkward, and the Vs that have been found.
+// The Vs that have been found, how many each goose can lead, and which geese are awkward.
 import ./flock { Flock, formations_of }
 import ./formation { Formation, Goose }
-import ./logbook { Words }
+import ./words { Words }
 
 const awkward_geese = 3
+
+// A V and its mirror count as one.
+pub fn lists(entries: [Words], words: Words) -> Bool {
+  entries.has(words) or entries.has(Words { west: words.east, east: words.west })
+}
+
+pub spec fn has_no_repeats(entries: [Words]) -> Bool {
+  every at in 0..entries.size { not lists(entries[..at], entries[at]) }
+}
+
+// The entries, and after them whichever of the found Vs they lack.
+pub fn noting(entries: [Words], found: [Words]) -> List<Words> {
+  claim every words: Words {
+    lists(result, words) == (lists(entries, words) or lists(found, words))
+  }
+
+  claim if has_no_repeats(entries) { has_no_repeats(result) }
+
+  var noted: List<Words> = entries
+  for words in found {
+    if not lists(noted, words) { noted.push(words) }
+  }
+
+  noted
+}
 
 // `possible` is how many Vs the goose can lead with the accepted words.
 pub data Tally { goose: Goose, possible: Int, is_awkward: Bool }

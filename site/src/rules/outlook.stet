@@ -1,8 +1,9 @@
 // A forecast day, judged as if the plans before it had been flown.
 import ./formation { Formation, Goose }
 import ./journey { Journey, forecast_days }
-import ./logbook { Score, Trip }
 import ./route { energy_after }
+import ./score { Score }
+import ./trip { Trip }
 import ./weather { Weather }
 
 pub type Verdict = good | refused | unchecked

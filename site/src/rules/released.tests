@@ -3,7 +3,7 @@
 // would cut players' journeys short, so don't just record new answers: see README.md, "Saves".
 import ./course { Course }
 import ./journey { Journey }
-import ./logbook { Score }
+import ./score { Score }
 import ./weather { Weather }
 
 const released_routes: Str = embed "released/routes.txt"

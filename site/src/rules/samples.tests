@@ -3,6 +3,7 @@ import ./flock { Flock }
 import ./formation { Formation }
 import ./route { Leg, Route }
 import ./weather { Weather }
+import ./words { Words }
 
 pub fn waypoints() -> Flock {
   Flock.named("WAYPOINTS") else panic("its letters are different")
@@ -29,6 +30,11 @@ pub fn ten_legs() -> List<Leg> {
     leg(:tailwind, "ANY ATOP"),
     leg(:tailwind, "ION ITS"),
   ]
+}
+
+// Those legs as a save would have them.
+pub fn known_days() -> List<Words> {
+  ten_legs().map(leg => Words { west: leg.formation.word(:west), east: leg.formation.word(:east) })
 }
 
 pub fn ten_day_route() -> Route {

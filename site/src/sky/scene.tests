@@ -1,6 +1,6 @@
 import ../rules/journey { Journey }
-import ../rules/logbook { Trip }
 import ../rules/samples { ten_day_route, v }
+import ../rules/trip { Trip }
 
 test "the scene has each goose's numbers, and those of the open places" {
   var journey = Journey(ten_day_route())
