@@ -6,9 +6,9 @@ import ./rules/course { Course, first_headwind_seed }
 import ./rules/draft { Draft, Slip }
 import ./rules/formation { Formation, Goose, Place, Side }
 import ./rules/logbook { Logbook }
+import ./rules/move { Move, Sketch }
 import ./rules/notebook { tallies_of }
 import ./rules/outlook { Outlook, cards_for }
-import ./rules/trip { Trip }
 import ./sky/scene { Scene }
 
 // Another tab may be flying the same journey, so what it saves begins a new day here too.
@@ -32,6 +32,8 @@ var changed_draft: Draft? = none
 
 pub live draft = @changed_draft
   else Draft { formation: @trip.plan_for(@route, @outlook.day) else Formation() }
+
+live sketch = Sketch { day: @outlook.day, formation: @draft.formation }
 
 // The trip as it would be saved if the day were left now.
 live penciled = @trip.after_leaving(@route, @outlook.day, @draft.formation)
@@ -98,7 +100,8 @@ pub fn erase() { change_draft(it => it.erase()) }
 pub fn clear() { change_draft(it => it = Draft {}) }
 pub fn choose_v(formation: Formation) { change_draft(it => it = Draft { formation }) }
 
-// Returns false if there's no such day in the forecast, or if `keep` does.
+// Returns false if the player isn't now on that day, because the forecast has no such day, or
+// another tab has changed the game.
 pub fn work_on(days_ahead: Int) -> ignorable Bool {
   if not 0 <= days_ahead < @cards.size { return false }
   if days_ahead == @ahead { return true }
@@ -107,8 +110,9 @@ pub fn work_on(days_ahead: Int) -> ignorable Bool {
   true
 }
 
-// A day that has only been looked at saves nothing, and so doesn't disturb another tab.
-fn leave_day() -> Bool { @penciled == @trip or keep(@logbook.value, @penciled) }
+// A day that has only been looked at saves nothing, and so doesn't disturb another tab. Returns
+// false if the V was dropped, because another tab has changed the game.
+fn leave_day() -> Bool { @penciled == @trip or save(:leave_day(@sketch)) }
 
 // For when the page goes. Less than two words is dropped, and doesn't take the day's plan with it.
 pub fn put_away() {
@@ -125,8 +129,9 @@ pub fn proceed() {
 
   @notice = none
   before = copy @scene_now
-  flown = @trip.after_flying(@route, @draft.formation) catch _ { return }
-  if go_on_from(flown) { show_flight(before.flying_to(@scene_now)) }
+  if not @can_fly or not save(:fly(@draft.formation)) { return }
+  begin_day()
+  show_flight(before.flying_to(@scene_now))
 }
 
 // The day has already counted, so the player can cut this short by starting on the next.
@@ -140,7 +145,7 @@ action show_flight(scene: Scene) {
 
 pub fn go_back_a_day() {
   if @journey.flown.is_empty() { return }
-  _ = go_on_from(@penciled.after_going_back(@journey, @journey.flown.size - 1))
+  if save(:go_back(@sketch, @journey.flown.size - 1)) { begin_day() }
 }
 
 pub fn give_hint() {
@@ -151,13 +156,13 @@ pub fn give_hint() {
   // The coach says this for free, and there's no more to tell.
   if @is_grounded { return }
   hint = advice.hint_for(@journey, @hinted_ways, @hints_today + 1) else {
-    if not accept_help() { return }
+    if not save(:take_help) { return }
     @is_lost = true
     @notice = Remark { text: "The old gander can't see a way home from here.", tone: :bad }
     return
   }
 
-  if not keep(@logbook.value, @trip.after_hint(hint.way)) { return }
+  if not save(:take_hint(hint.way)) { return }
   @hints_today += 1
   @changed_draft = hint.draft
   @notice = hint.remark
@@ -165,42 +170,34 @@ pub fn give_hint() {
 
 // The player has been asked first, so `seen` is the logbook that the question was about.
 pub fn find_the_wrong_turn(seen: Logbook) {
-  if not keep(seen, @penciled.after_help(@route)) { return }
+  if not save(:take_help, seen: seen) { return }
   hopeful_days = advice.last_hopeful(@journey, @hinted_ways).flown.size
-  if not go_on_from(@trip.after_going_back(@journey, hopeful_days)) { return }
+  if not save(:go_back(@sketch, hopeful_days)) { return }
+  begin_day()
   @notice = Remark { text: "The old gander can see a way home from day {@journey.flown.size + 1}." }
 }
 
-// Returns false if `keep` does.
-pub fn accept_help() -> Bool { keep(@logbook.value, @trip.after_help(@route)) }
+pub fn accept_help() { _ = save(:take_help) }
 
 // The player may have been asked first, so `seen` is the logbook that the question was about.
-pub fn start_over(seen: Logbook) { restart(seen, @seed) }
-
-pub fn change_weather(seen: Logbook) {
-  restart(seen, first_headwind_seed + Random.below(1_000_000_000))
+pub fn start_over(seen: Logbook) {
+  if save(:set_out(@sketch, @seed), seen: seen) { begin_day() }
 }
 
-// The day is left first, so that its V reaches the notebook.
-fn restart(seen: Logbook, seed: Int) {
-  if keep(seen, @penciled) { _ = go_on_from(@trip.restarted(seed)) }
+pub fn change_weather(seen: Logbook) {
+  new_seed = first_headwind_seed + Random.below(1_000_000_000)
+  if save(:set_out(@sketch, new_seed), seen: seen) { begin_day() }
 }
 
 pub fn choose_course(course: Course) {
-  if course == @course or not leave_day() { return }
-  @logbook.change(it => it.course = course)
-  begin_day()
+  if course != @course and leave_day() and save(:choose_flock(course)) { begin_day() }
 }
 
-fn go_on_from(trip: Trip) -> Bool {
-  if not keep(@logbook.value, trip) { return false }
-  begin_day()
-  true
-}
-
-// If another tab has saved since `seen`, this shows that tab's game instead, and returns false.
-fn keep(take seen: Logbook, trip: Trip) -> Bool {
-  if @logbook.change(it => it.keep(seen, trip)) { return true }
+// Every save is made here. If another tab has saved since the player last saw the logbook, which is
+// now unless `seen` is given, this drops the move, shows that tab's game, and returns false.
+fn save(take move: Move, take seen: Logbook? = none) -> Bool {
+  (shown, shown_route) = (seen else copy @logbook.value, copy @route)
+  if @logbook.change(it => it.keep(shown, shown_route, move)) { return true }
   begin_day()
   @notice = Remark { text: "Another tab has changed the game, so that wasn't done.", tone: :bad }
   false

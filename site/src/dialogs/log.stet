@@ -54,7 +54,7 @@ pub view Log(on.close) {
         "If you look at how the old gander flew, this landing keeps its feathers, but later landings in this weather will count as helped."
       </p>
       <footer>
-        <button class="primary" on.click={_ = game.accept_help()}>"Show his words"</button>
+        <button class="primary" on.click={game.accept_help()}>"Show his words"</button>
       </footer>
     }
   </Frame>

@@ -18,7 +18,7 @@ pub view WordBook(on.close) {
         }
       </p>
       <footer>
-        <button class="primary" on.click={_ = game.accept_help()}>"Open the book"</button>
+        <button class="primary" on.click={game.accept_help()}>"Open the book"</button>
       </footer>
     }
   </Frame>

@@ -154,10 +154,9 @@ proof fn a_hinted_way_reads_back(days: [Words], way: Route, journey: Journey) {
 }
 
 // The harm: a player flies a V that the old gander has hinted, after the same days, and he then
-// can't see a way. `later` is the logbook at any time since, and by the claims of `Logbook.keep` it
-// has the hint's way until the weather changes.
+// can't see a way. `later` is the logbook at any time since, which has the hint's way until the
+// weather changes, by the claims of `History.after`.
 pub proof fn a_hinted_player_is_never_stranded(
-  trip: Trip,
   today: Journey,
   hinted: [List<Words>],
   number: Int,
@@ -169,12 +168,12 @@ pub proof fn a_hinted_player_is_never_stranded(
   require number >= 1
 
   claim if hint_for(today, hinted, number) returns some(given)
-      and later.hinted_ways_on(course).has(trip.after_hint(given.way).hinted_days)
+      and later.hinted_ways_on(course).has(words_of(given.way.known_way))
       and tomorrow.flown == today.flown + [given.way.known_way[today.flown.size]]
       and hint_for(tomorrow, later.hinted_ways_on(course), 1) returns next {
     next is not none
   }
 
   given = hint_for(today, hinted, number) else return
-  a_hinted_way_reads_back(trip.after_hint(given.way).hinted_days, given.way, today)
+  a_hinted_way_reads_back(words_of(given.way.known_way), given.way, today)
 }

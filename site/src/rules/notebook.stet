@@ -21,6 +21,7 @@ pub fn noting(entries: [Words], found: [Words]) -> List<Words> {
   }
 
   claim if has_no_repeats(entries) { has_no_repeats(result) }
+  claim if every words in found { lists(entries, words) } { result == entries }
 
   var noted: List<Words> = entries
   for words in found {

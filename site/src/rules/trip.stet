@@ -16,7 +16,8 @@ pub data Trip is Json {
   // Whether `days` got home before the first help was taken, so that it doesn't count against them.
   landed_before_help: Bool = false,
   best: Feathers = 0,
-  // Every day of the way that the last hint came from. `Logbook.keep` adds it to the earlier ones.
+  // A copy of the latest hint's way, for earlier releases, which keep no other. It's read only from
+  // a save that has no hinted ways of its own.
   hinted_days: List<Words> = [],
   // The V that's planned for each day, counting from 0. That of a day already flown isn't used.
   plans: Map<Int, Words> = Map(),
@@ -180,14 +181,6 @@ pub fn Trip.after_hint(self, way: Route) -> Trip {
 pub fn way_from(days: [Words], route: Route) -> Route? {
   hinted = Trip { days }.resume(route)
   if hinted.is_home() { Route.checked(route.flock, hinted.flown) } else { none }
-}
-
-// If the seed is the same, `Logbook.keep` carries the help and the hinted ways over.
-pub fn Trip.restarted(self, seed: Int) -> Trip {
-  claim result.seed == seed and result.days.is_empty() and not result.was_helped
-  claim result.plans.is_empty()
-
-  Trip { seed, best: @best, plans: Map() }
 }
 
 // The result that's shown at home.

@@ -22,10 +22,10 @@ test "a hinted way is read back only if all of it can be flown" {
   expect way_from(List.filled(10, known_days()[0]), route) is none
 }
 
-test "the best score outlasts going back and starting over" {
+test "the best score outlasts going back" {
   home = Trip { days: known_days() }.resume(ten_day_route())
   trip = Trip { was_helped: true }.recording(home).recording(home.rewound_to(3))
-  expect trip.best == 2 and trip.restarted(7) == Trip { seed: 7, best: 2 }
+  expect trip.best == 2
 }
 
 test "a day that's left keeps two built-in words as its plan, and anything less clears it" {
@@ -52,7 +52,6 @@ test "going back turns the days undone into plans, in place of older ones, and k
   expect back.days == known_days()[..1]
   expect [1, 2, 3, 9].map(day => back.plan_for(route, day))
     == [v("WON WAITS"), v("TIPSY TOWN"), none, v("WASP WIN")]
-  expect back.restarted(1) == Trip {}
 }
 
 test "there are plans while any day from today on has one, however far off" {
