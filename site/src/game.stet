@@ -2,7 +2,7 @@
 import storage
 import ./rules/advice
 import ./rules/coach { Remark, Spelling, remark_on, remark_on_slip, spelling }
-import ./rules/course { Course, first_headwind_seed }
+import ./rules/course { Course, draw_seed }
 import ./rules/draft { Draft, Slip }
 import ./rules/formation { Formation, Goose, Place, Side }
 import ./rules/logbook { Logbook }
@@ -35,7 +35,8 @@ pub live draft = @changed_draft
 
 live sketch = Sketch { day: @outlook.day, formation: @draft.formation }
 
-// The trip as it would be saved if the day were left now.
+// The trip as it would be saved if the day were left now. The cards show it, but no move starts
+// from it: rules/move.stet says which moves keep the V, and why the others don't.
 live penciled = @trip.after_leaving(@route, @outlook.day, @draft.formation)
 pub live cards = cards_for(@journey, @penciled)
 pub live has_plans = @penciled.has_plans(@journey)
@@ -62,7 +63,7 @@ pub live is_stuck = @is_grounded or @is_lost
 
 pub live remark = @notice
   else if @is_grounded and @outlook.is_today() {
-    Remark { text: "The flock is grounded. No two words can carry all nine today.", tone: :bad }
+    coach.grounded
   } else {
     remark_on(@outlook, @draft)
   }
@@ -158,7 +159,7 @@ pub fn give_hint() {
   hint = advice.hint_for(@journey, @hinted_ways, @hints_today + 1) else {
     if not save(:take_help) { return }
     @is_lost = true
-    @notice = Remark { text: "The old gander can't see a way home from here.", tone: :bad }
+    @notice = coach.no_way_home
     return
   }
 
@@ -174,32 +175,31 @@ pub fn find_the_wrong_turn(seen: Logbook) {
   hopeful_days = advice.last_hopeful(@journey, @hinted_ways).flown.size
   if not save(:go_back(@sketch, hopeful_days)) { return }
   begin_day()
-  @notice = Remark { text: "The old gander can see a way home from day {@journey.flown.size + 1}." }
+  @notice = coach.way_home_from(@journey)
 }
 
 pub fn accept_help() { _ = save(:take_help) }
 
-// The player may have been asked first, so `seen` is the logbook that the question was about.
-pub fn start_over(seen: Logbook) {
-  if save(:set_out(@sketch, @seed), seen: seen) { begin_day() }
-}
+pub type Restart = same_weather | new_weather
 
-pub fn change_weather(seen: Logbook) {
-  new_seed = first_headwind_seed + Random.below(1_000_000_000)
-  if save(:set_out(@sketch, new_seed), seen: seen) { begin_day() }
+// The player may have been asked first, so `seen` is the logbook that the question was about.
+pub fn set_out_again(restart: Restart, seen: Logbook) {
+  next_seed = if restart == :new_weather { draw_seed() } else { @seed }
+  if save(:set_out(@sketch, next_seed), seen: seen) { begin_day() }
 }
 
 pub fn choose_course(course: Course) {
   if course != @course and leave_day() and save(:choose_flock(course)) { begin_day() }
 }
 
-// Every save is made here. If another tab has saved since the player last saw the logbook, which is
-// now unless `seen` is given, this drops the move, shows that tab's game, and returns false.
+// Every save is made here. A move is made on the logbook that's showing, or on `seen` if the player
+// was asked a question first. If another tab has saved since, this drops the move, shows that tab's
+// game, and returns false.
 fn save(take move: Move, take seen: Logbook? = none) -> Bool {
   (shown, shown_route) = (seen else copy @logbook.value, copy @route)
   if @logbook.change(it => it.keep(shown, shown_route, move)) { return true }
   begin_day()
-  @notice = Remark { text: "Another tab has changed the game, so that wasn't done.", tone: :bad }
+  @notice = coach.changed_by_another_tab
   false
 }
 

@@ -1,6 +1,6 @@
 // Choosing a flock, or starting this one over.
 import widgets/dialog
-import ../game
+import ../game { Restart }
 import ../panel/feathers { Feathers }
 import ../rules/course { Course }
 import ./frame { Frame }
@@ -39,28 +39,19 @@ pub view Flocks(on.close) {
     </div>
     <footer>
       <p>"{game.course.letters} can set out again, in the same weather or in new."</p>
-      <button
-        on.click={
-          seen = copy game.logbook.value
-          if await may_abandon() {
-            game.start_over(seen)
-            await on.close()
+      for restart in Restart.all {
+        <button
+          on.click={
+            seen = copy game.logbook.value
+            if await may_abandon() {
+              game.set_out_again(restart, seen)
+              await on.close()
+            }
           }
-        }
-      >
-        "Start over"
-      </button>
-      <button
-        on.click={
-          seen = copy game.logbook.value
-          if await may_abandon() {
-            game.change_weather(seen)
-            await on.close()
-          }
-        }
-      >
-        "New weather"
-      </button>
+        >
+          if restart == :new_weather { "New weather" } else { "Start over" }
+        </button>
+      }
     </footer>
   </Frame>
 }

@@ -28,7 +28,10 @@ pub view Arrival() {
 
     // These wait for the landing, so that a second click on Fly can't sweep the result away.
     <div class="actions">
-      <button disabled={game.scene.is_flying} on.click={game.change_weather(game.logbook.value)}>
+      <button
+        disabled={game.scene.is_flying}
+        on.click={game.set_out_again(:new_weather, game.logbook.value)}
+      >
         "New weather"
       </button>
       if Course.all.get(Int(game.course) + 1) is some(next) {

@@ -8,6 +8,25 @@ import ./outlook { Outlook }
 pub type Tone = plain | good | bad
 pub data Remark { text: Text, tone: Tone = :plain }
 
+pub const grounded = Remark {
+  text: "The flock is grounded. No two words can carry all nine today.",
+  tone: :bad,
+}
+
+pub const changed_by_another_tab = Remark {
+  text: "Another tab has changed the game, so that wasn't done.",
+  tone: :bad,
+}
+
+pub const no_way_home = Remark {
+  text: "The old gander can't see a way home from here.",
+  tone: :bad,
+}
+
+pub fn way_home_from(journey: Journey) -> Remark {
+  Remark { text: "The old gander can see a way home from day {journey.flown.size + 1}." }
+}
+
 pub type Spelling = blank | unfinished | dead_end | word
 
 pub fn spelling(flock: Flock, letters: Str) -> Spelling {

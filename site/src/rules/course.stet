@@ -27,7 +27,15 @@ const search_width = 8
 
 // Saves hold lower seeds from before new weather had to have a headwind, and those keep their
 // routes. The seed says which kind it is, since an older tab would drop a new field when it saved.
-pub const first_headwind_seed = 1_000_000_002
+const first_headwind_seed = 1_000_000_002
+const headwind_seeds = 1_000_000_000
+
+// A seed for New weather.
+pub fn draw_seed() -> Int {
+  claim result >= first_headwind_seed
+
+  first_headwind_seed + Random.below(headwind_seeds)
+}
 
 // The kinds of weather that a route has at least one day of, however much it's softened.
 fn kept_for(seed: Int) -> List<Weather> {
