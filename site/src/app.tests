@@ -191,15 +191,6 @@ test "the help explains plans, the notebook and their keys" {
   }
 }
 
-test "the whole game fits a phone's screen" {
-  tab = open_game()
-  tab.resize(360, 700)
-  spell(tab, "points paw")
-  expect not tab.overflows_horizontally(css("html"))
-  fly_button = tab.bounding_box("Fly")
-  expect fly_button.y + fly_button.height <= 700.0
-}
-
 test "random use never breaks the page" {
   set_time_limit(120s)
   open_game().run_random_steps(60)

@@ -1,4 +1,5 @@
 // Between them, these show every kind of text and state that the game has, and need the most room.
+// A new day here is tried for its fit and in high contrast, and a new dialog in high contrast.
 import { readFileSync } from "node:fs"
 
 const finished = JSON.parse(readFileSync("site/src/rules/released/logbook.json"))
@@ -6,7 +7,7 @@ const longestRoute = { ...finished, course: "dragonfly" }
 
 // On the first route of WAYPOINTS, there's a crosswind after three of these, and all eight ground
 // the flock.
-const wastefulDays = ["TIPSY TON", "WAY WISP", "SPIN STY", "NOW NIPS", "PAWS PIN", "NIT NAY", "YAW YIN", "IT IONS"]
+const wastefulDays = readFileSync("site/src/rules/wasteful_days.txt", "utf8").trim().split("\n")
 
 function after(days) {
   const words = wastefulDays.slice(0, days).map(day => day.split(" "))
@@ -20,13 +21,18 @@ const back = "Go back a day"
 // Each has a save, what's then clicked, and what's then pressed.
 export const days = {
   "the first day": {},
+  "two short words": { keys: "wasp win" },
+  "a long word and a short one": { keys: "points paw" },
+  "every goose in the V": { keys: "pointy paws" },
   "an unchecked plan": { keys: everyVerdict },
   "a plan that wears a goose out": { keys: [...everyVerdict, left] },
   "a good plan": { keys: [...everyVerdict, left, left] },
   "the longest remark": { keys: [right, right, right, ..."paint"] },
+  "every goose in the V in a crosswind": { save: after(3), keys: "pointy paws" },
   "a long word and a dead end in a crosswind": { save: after(3), keys: "pointy pws" },
   "the widest word": { save: { course: "snowflake" }, keys: "awoken" },
   "a grounded flock": { save: after(8), keys: "on" },
+  "an unchecked plan for a grounded flock": { save: after(8), keys: [right, ..."wasp win"] },
   "the end of the longest route": { save: longestRoute, clicks: [back] },
   "a landing in pencil": { save: longestRoute, clicks: [back, back], keys: [right] },
   "home": { save: longestRoute },

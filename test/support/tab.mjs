@@ -51,6 +51,12 @@ class Tab {
     return reply.result.value
   }
 
+  // Calls a function in each page that's opened from now on, before the page's own scripts.
+  async runBeforeEachPage(code) {
+    await this.send("Page.enable")
+    await this.send("Page.addScriptToEvaluateOnNewDocument", { source: `(${code})()` })
+  }
+
   // Waits until the page has been drawn, and nothing is fading or sliding.
   settle() {
     return this.run(async () => {

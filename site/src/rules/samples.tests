@@ -41,11 +41,11 @@ pub fn ten_day_route() -> Route {
   Route.checked(waypoints(), ten_legs()) else panic("these legs keep the rules")
 }
 
+const wasteful_text: Str = embed "wasteful_days.txt"
+
 // On the first route of WAYPOINTS, the sixth of these loses the way, and the eighth grounds the
-// flock.
-pub const wasteful_days: [Str] = [
-  "TIPSY TON", "WAY WISP", "SPIN STY", "NOW NIPS", "PAWS PIN", "NIT NAY", "YAW YIN", "IT IONS",
-]
+// flock. They're in a file so that the scripts in test/ can read them too.
+pub const wasteful_days: [Str] = wasteful_text.lines()
 
 // On the first route of NIGHTJARS, the search finds a way after these, but not after the next day
 // of that way, which is IT INS.

@@ -3,4 +3,4 @@
 import { findMisfits } from "./support/fit.mjs"
 import { checkInChromium } from "./support/tab.mjs"
 
-await checkInChromium(tab => findMisfits(tab, "light"))
+await checkInChromium(tab => findMisfits(tab, { theme: "light" }))

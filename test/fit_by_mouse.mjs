@@ -2,4 +2,4 @@
 import { findMisfits } from "./support/fit.mjs"
 import { checkInChromium } from "./support/tab.mjs"
 
-await checkInChromium(tab => findMisfits(tab))
+await checkInChromium(tab => findMisfits(tab, {}))

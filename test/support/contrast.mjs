@@ -1,8 +1,6 @@
-#!/usr/bin/env node
 // The game has to be readable in a high-contrast theme, light or dark.
-import { lookAt } from "./support/sight.mjs"
-import { days, dialogs, reach } from "./support/situations.mjs"
-import { checkInChromium } from "./support/tab.mjs"
+import { lookAt } from "./sight.mjs"
+import { days, dialogs, reach } from "./situations.mjs"
 
 async function spellAndFlyWaspWin(tab, theme) {
   await tab.open({ theme })
@@ -62,24 +60,22 @@ async function hoverOverEach(tab, situation, theme, controls) {
   return faults
 }
 
-await checkInChromium(async tab => {
+// `theme` is "light" or "dark".
+export async function findUnreadable(tab, theme) {
   const faults = []
-  for (const theme of ["light", "dark"]) {
-    const note = (name, found) => faults.push(...found.map(fault => `${theme}, ${name}: ${fault}`))
-    await tab.open({ theme })
+  const note = (name, found) => faults.push(...found.map(fault => `${name}: ${fault}`))
+  await tab.open({ theme })
 
-    // No dialog scrolls in a window this tall.
-    await tab.resize(1000, 1500, 1.5)
-    note("WASP WIN", await spellAndFlyWaspWin(tab, theme))
-    for (const [name, situation] of Object.entries({ ...days, ...dialogs })) {
-      await reach(tab, situation, { theme })
-      note(name, await judge(tab, name in dialogs ? topDialog : "#game"))
-    }
-
-    const dayControls = ["#word-west", "#word-east", geese("W"), geese("Y"), ".today .card", ".help", ".primary"]
-    note("hovering", await hoverOverEach(tab, { keys: "wasp win" }, theme, dayControls))
-    note("hovering", await hoverOverEach(tab, dialogs.Flocks, theme, ["#course-waypoints", "#course-snowflake"]))
+  // No dialog scrolls in a window this tall.
+  await tab.resize(1000, 1500, 1.5)
+  note("WASP WIN", await spellAndFlyWaspWin(tab, theme))
+  for (const [name, situation] of Object.entries({ ...days, ...dialogs })) {
+    await reach(tab, situation, { theme })
+    note(name, await judge(tab, name in dialogs ? topDialog : "#game"))
   }
 
+  const dayControls = ["#word-west", "#word-east", geese("W"), geese("Y"), ".today .card", ".help", ".primary"]
+  note("hovering", await hoverOverEach(tab, { keys: "wasp win" }, theme, dayControls))
+  note("hovering", await hoverOverEach(tab, dialogs.Flocks, theme, ["#course-waypoints", "#course-snowflake"]))
   return faults
-})
+}
