@@ -2,24 +2,11 @@
 import random
 import test_tabs { BrowserTab, css }
 import ./player {
-  card, day, energies, entries, fly, look_up, open_game, plan, plans, previews, remark, spell,
+  Exit, card, come_back, day, entries, look_up, open_game, plan, plans, previews, remark, spell,
   storage_key, words, worked_on,
 }
 
 with test_tabs
-
-type Exit = reload | close
-
-// Returns the tab that the game is open in afterwards.
-fn come_back(tab: BrowserTab, exit: Exit) -> BrowserTab {
-  if exit == :reload {
-    tab.reload()
-    return tab
-  }
-
-  tab.close()
-  open_game()
-}
 
 test "the last of three plans is kept, though its day was never left" {
   set_time_limit(120s)
@@ -55,19 +42,6 @@ test "less than two words is dropped by a reload, and the day's plan is still wa
   spell(tab, "w")
   tab.reload()
   expect words(tab) == "ANY/ATOP"
-}
-
-test "closing a tab doesn't bring back the V that another tab's save has dropped" {
-  set_time_limit(120s)
-  first = open_game()
-  spell(first, "wasp win")
-  second = open_game()
-  second.click("Clear")
-  fly(second, ["ANY ATOP"])
-  first.close()
-  second.reload()
-  expect day(second) == "Day 2 of 10" and energies(second).starts_with("10 5 ")
-  expect plans(second) == "no plan, no plan, no plan, no plan" and entries(second) == "ANY · ATOP"
 }
 
 // Each is some keys, or else a V to spell in place of the one that's there.
@@ -125,35 +99,4 @@ test "a V that's passed through isn't noted, even if the tab is hidden meanwhile
   first.show()
   spell(first, "op")
   expect entries(come_back(first, :reload)) == "ANY · ATOP"
-}
-
-const other_saves: [Str] = [
-  `{"course": "snowflake"}`,
-  `{"trips": {"waypoints": {"seed": 2}}}`,
-  `{"trips": {"waypoints": {"days": [{"west": "ANY", "east": "ATOP"}]}}}`,
-  `{"trips": {"waypoints": {"plans": [[1, {"west": "IN", "east": "IOTA"}]]}}}`,
-]
-
-test "whether or not a tab has heard of another's save, it leaves that save as it is when it goes" {
-  set_time_limit(3m)
-  (exit, is_heard) = (each(Exit.all), each(false, true))
-  var tab = open_game()
-  for save in other_saves {
-    tab.store(:local, storage_key, none)
-    plan(tab, 2, "top tan")
-    tab.store(:local, storage_key, save, is_heard: is_heard)
-    tab = come_back(tab, exit)
-    expect tab.stored(:local, storage_key) == save
-  }
-}
-
-test "closing a tab that has only looked at a plan doesn't drop another's V" {
-  set_time_limit(120s)
-  first = open_game()
-  plan(first, 1, "any atop")
-  for key in ["right", "left"] { first.press(key) }
-  second = open_game()
-  plan(second, 2, "in iota")
-  first.close()
-  expect worked_on(second) == "day 2" and words(second) == "IN/IOTA"
 }

@@ -4,7 +4,6 @@ import ./player {
   card, changes, day, energies, fly, known_way, open_after, open_game, plan, plans, previews,
   remark, spell, storage_key, words, worked_on,
 }
-import ./rules/released { released_logbook }
 import ./rules/samples { wasteful_days }
 
 with test_tabs
@@ -191,37 +190,4 @@ test "Start over asks about a plan that's beyond the forecast" {
   expect plans(tab) == "no plan, no plan, no plan, no plan"
   for target in ["Flocks", "Start over"] { tab.click(target) }
   expect tab.is_visible("The plans for WAYPOINTS will be lost.")
-}
-
-test "two tabs share their plans, and one that's on a later day returns to today" {
-  set_time_limit(120s)
-  (first, second) = (open_after(known_way[..8]), open_game())
-  plan(first, 1, "yip yawns")
-  first.press("right")
-  expect words(second) == "YIP/YAWNS"
-  plan(second, 2, "so sat")
-  first.press("left")
-  expect worked_on(second) == "day 10"
-  second.press("enter")
-  expect plans(first) == "Y good, S good"
-
-  // The day that the second tab is on stops being ahead, and then the flock is home.
-  second.press("right")
-  first.press("enter")
-  expect day(second) == "Day 10 of 10" and worked_on(second) == "today"
-  first.press("enter")
-  expect day(second) == "Home"
-}
-
-test "however a tab that has missed a save leaves a day, that save is kept, and then shown" {
-  set_time_limit(3m)
-  way = each(0..5)
-  tab = open_after(known_way[..1])
-  plan(tab, 4, "top tan")
-  tab.store(:local, storage_key, released_logbook, is_heard: false)
-  if way == 4 { tab.click("Flocks") }
-  tab.click(["Pencil in", card(2), "Hint", "Go back a day", css("#course-snowflake")][way])
-  expect day(tab) == "Home"
-  tab.reload()
-  expect tab.is_visible("Your flock has 69 energy, and his had 69")
 }

@@ -43,6 +43,19 @@ pub fn store_journey(tab: BrowserTab, days: [Str], course: Course, seed: Int) {
   tab.store(:local, storage_key, save.replace("DAYS", saved_days.join(",")))
 }
 
+pub type Exit = reload | close
+
+// Returns the tab that the game is open in afterwards.
+pub fn come_back(tab: BrowserTab, exit: Exit) -> BrowserTab {
+  if exit == :reload {
+    tab.reload()
+    return tab
+  }
+
+  tab.close()
+  open_game()
+}
+
 pub fn click_each(tab: BrowserTab, targets: [Str]) {
   for target in targets { tab.click(target) }
 }
@@ -109,6 +122,13 @@ pub fn look_up(tab: BrowserTab, selector: Str) -> List<Text> {
 }
 
 pub fn entries(tab: BrowserTab) -> Text { look_up(tab, ".entry").join(", ") }
+
+pub fn word_book_asks(tab: BrowserTab) -> Bool {
+  tab.click("Word book")
+  asks = tab.is_visible("Open the book")
+  tab.click("Close")
+  asks
+}
 
 pub const known_way: [Str] = [
   "ANY ATOP", "IN IOTA", "PAWS POINT", "ON OATS", "NAP NOISY", "SPAWN STY", "TWINS TYPO",

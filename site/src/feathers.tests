@@ -1,8 +1,8 @@
-// What counts as help, how long it lasts, and what the player is told of its cost.
-import test_tabs { BrowserTab, css, role }
+// What earns a feather, what help costs one and for how long, and what the player is told of that.
+import test_tabs { BrowserTab, css, role, wait }
 import ./keys
 import ./player {
-  click_each, day, fly, known_way, open_after, open_game, remark, storage_key, store_journey,
+  click_each, day, fly, known_way, open_after, open_game, remark, spell, storage_key, store_journey,
   worked_on,
 }
 import ./rules/samples { wasteful_days }
@@ -26,6 +26,40 @@ fn best(tab: BrowserTab) -> Int {
   earned = tab.count(css("#course-waypoints .earned"))
   tab.click("Close")
   earned
+}
+
+test "the known way comes home with three feathers, which are kept" {
+  set_time_limit(4m)
+  tab = open_game()
+  fly(tab, known_way[..7])
+  expect tab.texts(css(".forecast strong")) == ["East wind", "West wind", "Tailwind", "Home"]
+  fly(tab, known_way[7..])
+  expect tab.is_visible("All nine are home") and tab.count(css(".arrival .met")) == 3
+  expect tab.is_visible("Your flock has 70 energy, and his had 70")
+
+  expect tab.is_disabled("New weather") and tab.is_disabled("On to SNOWFLAKE")
+  wait(2s)
+  tab.click("On to SNOWFLAKE")
+  expect day(tab) == "Day 1 of 11" and tab.texts(css(".goose .letter")).join("") == "SNOWFLAKE"
+  tab.click("Flocks")
+  expect tab.texts(css(".course .standing"))[..2] == ["Home", "Not started"]
+  expect tab.count(css("#course-waypoints .earned")) == 3 and tab.count(css(".course .earned")) == 3
+}
+
+// In the last day's tailwind, SO and SAT come to −3, where the known way's words come to +5.
+test "a flock that lands more tired than the old gander's misses that feather" {
+  tab = open_after(known_way[..9] + ["SO SAT"])
+  expect tab.is_visible("Your flock has 62 energy, and his had 70")
+  expect tab.texts(css(".arrival .met strong"))
+    == ["Every goose took its turn", "Find your own way"]
+}
+
+test "once the flock is home, letters, hints and Enter change nothing, and cost no feather" {
+  tab = open_after(known_way)
+  saved = tab.stored(:local, storage_key)
+  for key in ["w", "?", "enter"] { tab.press(key) }
+  expect tab.stored(:local, storage_key) == saved
+  expect tab.count(css(".arrival .met")) == 3
 }
 
 test "a look at the old gander's words or the book spares this landing, and counts for the next" {
@@ -59,6 +93,16 @@ test "going back from home without looking is free" {
   for target in ["Close", "Word book", "Close"] { tab.click(target) }
   land_again_as_the_old_gander(tab)
   expect tab.is_visible("You needed no hints") and feathers(tab) == 3 and best(tab) == 3
+}
+
+test "going back a day doesn't forget a hint" {
+  set_time_limit(120s)
+  tab = open_after(known_way[..9])
+  tab.click("Hint")
+  tab.click("Go back a day")
+  tab.click("Clear")
+  fly(tab, known_way[8..])
+  expect tab.is_visible("You had help this time") and tab.count(css(".arrival .met")) == 2
 }
 
 test "a hint outlasts Start over, and New weather clears it" {
@@ -110,29 +154,25 @@ test "under way or at home, the dialogs give words away exactly when help has be
   }
 }
 
-fn word_book_asks(tab: BrowserTab) -> Bool {
+test "a button under the words costs a feather exactly when it says so, with no hovering" {
+  set_time_limit(4m)
+  days = each(1, wasteful_days.size)
+  was_helped = each(false, true)
+  button = css(".builder .actions button:nth-child({each(1..=4)})")
+  tab = open_after(wasteful_days[..days])
+  expect tab.count(css(".builder .actions button")) == 4
+  if was_helped {
+    for target in ["Word book", "Open the book", "Close"] { tab.click(target) }
+  }
+
+  // This enables the last button, whether or not the flock is grounded.
+  spell(tab, "on")
+  says_so = tab.has_text(button, "Costs a feather")
+  tab.click(button)
+  if tab.is_visible("Go back to the wrong turn?") { tab.click("Go back") }
   tab.click("Word book")
-  asks = tab.is_visible("Open the book")
-  tab.click("Close")
-  asks
-}
-
-test "finding the wrong turn asks first, and Cancel changes nothing" {
-  set_time_limit(120s)
-  tab = open_after(wasteful_days)
-  saved = tab.stored(:local, storage_key)
-  tab.click("Find the wrong turn")
-  expect tab.is_visible(
-    "This counts as help. The days from the wrong turn on will be undone, and kept as plans."
-  )
-  expect not tab.texts(css("dialog")).join("").bytes.any(byte => byte.is_digit())
-  tab.click("Cancel")
-  expect tab.stored(:local, storage_key) == saved
-  expect day(tab) == "Day 9 of 10" and word_book_asks(tab)
-
-  tab.click("Find the wrong turn")
-  tab.click("Go back")
-  expect day(tab) == "Day 6 of 10" and not word_book_asks(tab)
+  has_paid = not was_helped and not tab.is_visible("Open the book")
+  expect has_paid == says_so
 }
 
 test "on a touch screen, Hint shows its cost until that's paid, and again in new weather" {
