@@ -1,7 +1,7 @@
 import test_tabs { css, role }
 import ./player {
-  day, energies, fly, goose_key, known_way, open_after, open_game, press_each, previews, remark,
-  spell, words,
+  click_each, day, energies, fly, goose_key, known_way, open_after, open_game, press_each, previews,
+  remark, spell, words,
 }
 
 with test_tabs
@@ -185,7 +185,7 @@ test "the help says that new weather has a headwind" {
 
 test "the help explains plans, the notebook and their keys" {
   tab = open_game()
-  for target in ["How to play", "Keys"] { tab.click(target) }
+  click_each(tab, ["How to play", "Keys"])
   for text in ["A plan never flies itself", "The notebook keeps every V", "Work on the day after"] {
     expect tab.has_text(role(:dialog), text)
   }

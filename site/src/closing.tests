@@ -2,8 +2,8 @@
 import random
 import test_tabs { BrowserTab, css }
 import ./player {
-  Exit, card, come_back, day, entries, look_up, open_game, plan, plans, previews, remark, spell,
-  storage_key, words, worked_on,
+  Exit, card, come_back, day, entries, look_up, open_game, plan, plans, press_each, previews,
+  remark, spell, storage_key, words, worked_on,
 }
 
 with test_tabs
@@ -37,7 +37,7 @@ test "a refused V is kept by a reload too, and is noted once however many days i
 test "less than two words is dropped by a reload, and the day's plan is still waiting" {
   tab = open_game()
   spell(tab, "any atop")
-  for key in ["right", "left"] { tab.press(key) }
+  press_each(tab, ["right", "left"])
   tab.click("Clear")
   spell(tab, "w")
   tab.reload()
@@ -45,17 +45,17 @@ test "less than two words is dropped by a reload, and the day's plan is still wa
 }
 
 // Each is some keys, or else a V to spell in place of the one that's there.
-const moves: [Str] = [
-  "WASP WIN", "TOP TAN", "ANY ATOP", "ON OATS", "YAP YI", "right", "right,right", "left", "enter",
-  "/", "backspace", "escape", "?,?,?", "ctrl+z",
+const moves: [[Str]] = [
+  ["WASP WIN"], ["TOP TAN"], ["ANY ATOP"], ["ON OATS"], ["YAP YI"], ["right"], ["right", "right"],
+  ["left"], ["enter"], ["/"], ["backspace"], ["escape"], ["?", "?", "?"], ["ctrl+z"],
 ]
 
-fn make_move(tab: BrowserTab, move: Str) {
-  if move.has(' ') {
+fn make_move(tab: BrowserTab, move: [Str]) {
+  if move[0].has(' ') {
     tab.press("escape")
-    spell(tab, move)
+    spell(tab, move[0])
   } else {
-    for key in move.split(',') { tab.press(key) }
+    press_each(tab, move)
   }
 }
 

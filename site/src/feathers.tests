@@ -2,8 +2,8 @@
 import test_tabs { BrowserTab, css, role, wait }
 import ./keys
 import ./player {
-  click_each, day, fly, known_way, open_after, open_game, remark, spell, storage_key, store_journey,
-  worked_on,
+  click_each, day, fly, has_had_help, known_way, open_after, open_game, press_each, remark, spell,
+  storage_key, store_journey, tap_each, worked_on,
 }
 import ./rules/samples { wasteful_days }
 
@@ -57,7 +57,7 @@ test "a flock that lands more tired than the old gander's misses that feather" {
 test "once the flock is home, letters, hints and Enter change nothing, and cost no feather" {
   tab = open_after(known_way)
   saved = tab.stored(:local, storage_key)
-  for key in ["w", "?", "enter"] { tab.press(key) }
+  press_each(tab, ["w", "?", "enter"])
   expect tab.stored(:local, storage_key) == saved
   expect tab.count(css(".arrival .met")) == 3
 }
@@ -90,7 +90,7 @@ test "going back from home without looking is free" {
   tab = open_after_a_tired_landing()
   tab.click("Flight log")
   expect tab.texts(css("td"))[36..] == ["10", "Tailwind", "SO · SAT", "62"]
-  for target in ["Close", "Word book", "Close"] { tab.click(target) }
+  click_each(tab, ["Close", "Word book", "Close"])
   land_again_as_the_old_gander(tab)
   expect tab.is_visible("You needed no hints") and feathers(tab) == 3 and best(tab) == 3
 }
@@ -108,16 +108,13 @@ test "going back a day doesn't forget a hint" {
 test "a hint outlasts Start over, and New weather clears it" {
   set_time_limit(3m)
   tab = open_game()
-  for target in ["Hint", "Flocks", "Start over"] { tab.click(target) }
+  click_each(tab, ["Hint", "Flocks", "Start over"])
   tab.reload()
   fly(tab, known_way)
   expect tab.is_visible("You had help this time") and feathers(tab) == 2
 
-  for target in ["Flocks", css("dialog button", text: "New weather"), "Word book"] {
-    tab.click(target)
-  }
-
-  expect tab.is_visible("Open the book") and tab.count(css("dd")) == 0
+  click_each(tab, ["Flocks", css("dialog button", text: "New weather")])
+  expect not has_had_help(tab)
 }
 
 test "a look at the old gander's words at home outlasts Start over, which asks nothing there" {
@@ -138,11 +135,9 @@ test "under way or at home, the dialogs give words away exactly when help has be
   is_home = each(false, true)
   tab = if is_home { open_after_a_tired_landing() } else { open_after(known_way[..9]) }
   for is_helped in [false, true] {
-    if is_helped {
-      for target in ["Word book", "Open the book", "Close"] { tab.click(target) }
-    }
+    if is_helped { click_each(tab, ["Word book", "Open the book", "Close"]) }
 
-    expect (tab.stored(:local, storage_key) else "").contains(`"was_helped":true`) == is_helped
+    expect has_had_help(tab) == is_helped
     for index, sheet in tab.texts(css("#game > header button")) {
       tab.click(css("#game > header button:nth-of-type({index + 1})"))
       gives_words = tab.count(css("dialog [role=tabpanel]")) > 0
@@ -161,17 +156,14 @@ test "a button under the words costs a feather exactly when it says so, with no 
   button = css(".builder .actions button:nth-child({each(1..=4)})")
   tab = open_after(wasteful_days[..days])
   expect tab.count(css(".builder .actions button")) == 4
-  if was_helped {
-    for target in ["Word book", "Open the book", "Close"] { tab.click(target) }
-  }
+  if was_helped { click_each(tab, ["Word book", "Open the book", "Close"]) }
 
   // This enables the last button, whether or not the flock is grounded.
   spell(tab, "on")
   says_so = tab.has_text(button, "Costs a feather")
   tab.click(button)
   if tab.is_visible("Go back to the wrong turn?") { tab.click("Go back") }
-  tab.click("Word book")
-  has_paid = not was_helped and not tab.is_visible("Open the book")
+  has_paid = not was_helped and has_had_help(tab)
   expect has_paid == says_so
 }
 
@@ -182,9 +174,9 @@ test "on a touch screen, Hint shows its cost until that's paid, and again in new
   before = tab.bounding_box("Hint")
   tab.tap("Hint")
   expect not tab.is_visible("Costs a feather") and tab.bounding_box("Hint").width == before.width
-  for target in ["Flocks", "Start over"] { tab.tap(target) }
+  tap_each(tab, ["Flocks", "Start over"])
   expect not tab.is_visible("Costs a feather")
-  for target in ["Flocks", "New weather"] { tab.tap(target) }
+  tap_each(tab, ["Flocks", "New weather"])
   expect tab.is_visible("Costs a feather")
 }
 
@@ -196,7 +188,7 @@ test "while the flock is grounded, the ? key only returns to today, and costs no
   fly(tab, wasteful_days)
   tab.press("?")
   expect remark(tab) == grounded_remark
-  for key in ["right", "?"] { tab.press(key) }
+  press_each(tab, ["right", "?"])
   expect worked_on(tab) == "today" and remark(tab) == grounded_remark
 
   for _ in wasteful_days { tab.click("Go back a day") }
@@ -222,7 +214,7 @@ test "a key costs a feather exactly when it stands for a Hint button that's show
     if is_ahead { tab.press("right") }
     is_offered = tab.is_visible("Hint") and tab.has_text("Hint", "Costs a feather")
     tab.press(command.keys.replace("mod", "ctrl"))
-    has_paid = (tab.stored(:local, storage_key) else "").contains(`"was_helped":true`)
+    has_paid = has_had_help(tab)
     if has_paid != (command.id == :hint and is_offered) { mispriced.push(command.keys) }
   }
 

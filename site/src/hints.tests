@@ -1,8 +1,8 @@
 // What the old gander hints, and how he finds the wrong turn. Its cost is in feathers.tests.
 import test_tabs { css }
 import ./player {
-  click_each, day, entries, fly, open_after, open_game, plans, remark, spell, storage_key,
-  word_book_asks, words,
+  click_each, day, entries, fly, has_had_help, open_after, open_game, plans, press_each, remark,
+  spell, storage_key, words,
 }
 import ./rules/samples { narrow_days, wasteful_days }
 
@@ -43,9 +43,7 @@ test "hints lead home from off the known way, and cost a feather" {
   set_time_limit(120s)
   tab = open_game()
   fly(tab, ["WASP WIN", "TOP TAN"])
-  for _ in 0..8 {
-    for key in ["?", "?", "?", "enter"] { tab.press(key) }
-  }
+  for _ in 0..8 { press_each(tab, ["?", "?", "?", "enter"]) }
 
   expect tab.is_visible("All nine are home") and tab.is_visible("You had help this time")
   expect not tab.texts(css(".arrival .met strong")).has("Find your own way")
@@ -55,13 +53,13 @@ test "a player who flies the hinted V still gets a hint after a reload or anothe
   set_time_limit(120s)
   is_reloaded = each(false, true)
   tab = open_after(narrow_days, course: :nightjars)
-  for key in ["?", "?", "?", "enter"] { tab.press(key) }
+  press_each(tab, ["?", "?", "?", "enter"])
   if is_reloaded {
     tab.reload()
   } else {
-    for target in ["Flocks", css("#course-waypoints"), "Hint", "Flocks", css("#course-nightjars")] {
-      tab.click(target)
-    }
+    click_each(tab, [
+      "Flocks", css("#course-waypoints"), "Hint", "Flocks", css("#course-nightjars"),
+    ])
   }
 
   tab.click("Hint")
@@ -76,7 +74,7 @@ test "a hinted V that's flown again after the same days still has a hint after i
   expect words(tab) == "IT/INS"
   tab.click("Fly")
   if is_started_over {
-    for target in ["Flocks", "Start over", "Go back"] { tab.click(target) }
+    click_each(tab, ["Flocks", "Start over", "Go back"])
   } else {
     for _ in 0..5 { tab.click("Go back a day") }
     tab.click("Hint")
@@ -91,16 +89,16 @@ test "a hinted V that's flown again after the same days still has a hint after i
 
   tab.click("Hint")
   expect day(tab) == "Day 6 of 10" and remark(tab) == "The old gander would let J lead today."
-  for _ in 0..5 {
-    for key in ["?", "?", "?", "enter"] { tab.press(key) }
-  }
+  for _ in 0..5 { press_each(tab, ["?", "?", "?", "enter"]) }
 
   expect tab.is_visible("All nine are home")
 }
 
-test "going back, by a day or to the wrong turn, keeps the days on the last hint's way" {
+const ways_back: [[Str]] = [["Go back a day"], ["Find the wrong turn", "Go back"]]
+
+test "going back, by a day or to the wrong turn, keeps the days on a hinted way" {
   set_time_limit(120s)
-  clicks = each("Go back a day", "Find the wrong turn, Go back")
+  clicks = each(ways_back)
   tab = open_after(narrow_days, course: :nightjars)
   for _ in 0..3 { tab.click("Hint") }
   expect words(tab) == "IT/INS"
@@ -110,7 +108,7 @@ test "going back, by a day or to the wrong turn, keeps the days on the last hint
   expect day(tab) == "Day 7 of 10"
   expect remark(tab) == "The old gander can't see a way home from here."
 
-  for target in clicks.split_text(", ") { tab.click(target) }
+  click_each(tab, clicks)
   expect day(tab) == "Day 6 of 10"
   tab.click("Hint")
   expect remark(tab).starts_with("The old gander would let ")
@@ -143,9 +141,9 @@ test "finding the wrong turn asks first, and Cancel changes nothing" {
   expect not tab.texts(css("dialog")).join("").bytes.any(byte => byte.is_digit())
   tab.click("Cancel")
   expect tab.stored(:local, storage_key) == saved
-  expect day(tab) == "Day 9 of 10" and word_book_asks(tab)
+  expect day(tab) == "Day 9 of 10" and not has_had_help(tab)
 
   tab.click("Find the wrong turn")
   tab.click("Go back")
-  expect day(tab) == "Day 6 of 10" and not word_book_asks(tab)
+  expect day(tab) == "Day 6 of 10" and has_had_help(tab)
 }

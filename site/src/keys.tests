@@ -29,22 +29,22 @@ fn click_outside(tab: BrowserTab) {
 }
 
 // Each is the button that opens a dialog, and then the clicks that close it.
-const ways_through_dialogs: [Str] = [
-  "How to play, Close",
-  "How to play, outside",
-  "Flight log, Close",
-  "Word book, Close",
-  "Notebook, Close",
-  "Notebook, IT · IONS",
-  "Word book, Open the book, Close",
-  "Flocks, Close",
-  "Flocks, WAYPOINTS",
-  "Flocks, SNOWFLAKE",
-  "Flocks, Start over, Cancel, Close",
-  "Flocks, Start over, Go back",
-  "Flocks, New weather, Go back",
-  "Find the wrong turn, Cancel",
-  "Find the wrong turn, Go back",
+const ways_through_dialogs: [[Str]] = [
+  ["How to play", "Close"],
+  ["How to play", "outside"],
+  ["Flight log", "Close"],
+  ["Word book", "Close"],
+  ["Notebook", "Close"],
+  ["Notebook", "IT · IONS"],
+  ["Word book", "Open the book", "Close"],
+  ["Flocks", "Close"],
+  ["Flocks", "WAYPOINTS"],
+  ["Flocks", "SNOWFLAKE"],
+  ["Flocks", "Start over", "Cancel", "Close"],
+  ["Flocks", "Start over", "Go back"],
+  ["Flocks", "New weather", "Go back"],
+  ["Find the wrong turn", "Cancel"],
+  ["Find the wrong turn", "Go back"],
 ]
 
 test "however a dialog was opened, the keys play the game once the mouse has closed it" {
@@ -53,9 +53,8 @@ test "however a dialog was opened, the keys play the game once the mouse has clo
   tab = open_after(wasteful_days)
   grounded = tab.stored(:local, storage_key)
   var failed_ways = List<Text>()
-  for way in ways_through_dialogs {
+  for steps in ways_through_dialogs {
     tab.store(:local, storage_key, grounded)
-    steps = way.split_text(", ").list()
     if is_opened_by_key { tab.press_in(steps[0], "enter") } else { tab.click(steps[0]) }
     for step in steps[1..] {
       match step {
@@ -65,7 +64,7 @@ test "however a dialog was opened, the keys play the game once the mouse has clo
       }
     }
 
-    if not space_changes_arm(tab) { failed_ways.push(way) }
+    if not space_changes_arm(tab) { failed_ways.push(steps.join(", ")) }
     if tab.count(role(:dialog)) > 0 { tab.press("escape") }
   }
 

@@ -1,12 +1,10 @@
 // New weather: its headwind and crosswinds, and that it stays the same once it's been given.
-import json
 import test_tabs { BrowserTab, css, role, wait }
 import ./player {
-  day, energies, fly, known_way, open_after, open_game, plan, plans, previews, spell, storage_key,
-  store_journey,
+  click_each, day, energies, fly, known_way, open_after, open_game, plan, plans, previews,
+  saved_logbook, spell, store_journey,
 }
 import ./rules/course { Course }
-import ./rules/logbook { Logbook }
 
 with test_tabs
 
@@ -23,8 +21,7 @@ fn choose(tab: BrowserTab, button: Str) {
 
 // The chosen flock, its seed, and the old gander's words on that route.
 fn saved_way(tab: BrowserTab) -> (Course, Int, List<Text>) {
-  logbook =
-    json.try_decode<Logbook>(tab.stored(:local, storage_key) else "") else panic("there's no save")
+  logbook = saved_logbook(tab)
   seed = logbook.trip_on(logbook.course).seed
   way = logbook.course.route(seed).known_way
     .map(leg => { "{leg.formation.word(:west)} {leg.formation.word(:east)}" })
@@ -142,7 +139,7 @@ test "Cancel keeps the weather and its plan, and agreeing brings a headwind and 
   tab = open_game()
   plan(tab, 2, "wasp win")
   choose(tab, "New weather")
-  for target in ["Cancel", "Close"] { tab.click(target) }
+  click_each(tab, ["Cancel", "Close"])
   expect forecast(tab) == first_forecast and plans(tab) == "no plan, W unchecked, no plan, no plan"
 
   choose(tab, "New weather")

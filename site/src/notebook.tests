@@ -2,7 +2,7 @@
 import test_tabs { BrowserTab, css, role }
 import ./player {
   card, click_each, day, entries, fly, known_way, look_up, open_after, open_game, plan, plans,
-  previews, spell, words, worked_on,
+  press_each, previews, spell, words, worked_on,
 }
 
 with test_tabs
@@ -19,15 +19,15 @@ test "each flock has its own notebook and awkward geese, and new weather keeps t
   plan(tab, 3, "knot kale")
   expect awkward_tallies(tab)[0] == "K 1 of 9 awkward"
 
-  for target in ["Flocks", css("#course-waypoints")] { tab.click(target) }
+  click_each(tab, ["Flocks", css("#course-waypoints")])
   expect entries(tab) == "" and marked(tab) == "YOI"
-  for target in ["Flocks", css("#course-lakefront"), "Flocks", "New weather"] { tab.click(target) }
+  click_each(tab, ["Flocks", css("#course-lakefront"), "Flocks", "New weather"])
   tab.click(role(:button, "Clear the plans"))
   expect plans(tab) == "no plan, no plan, no plan, no plan"
   tab.reload()
   expect awkward_tallies(tab)[0] == "K 1 of 9 awkward" and entries(tab) == "KALE · KNOT"
 
-  for target in ["Notebook", "KALE · KNOT"] { tab.click(target) }
+  click_each(tab, ["Notebook", "KALE · KNOT"])
   expect worked_on(tab) == "today" and words(tab) == "KALE/KNOT"
   expect tab.count(role(:dialog)) == 0 and tab.is_visible("Costs a feather")
 }
@@ -43,7 +43,7 @@ test "the notebook has only whole Vs that were left, and keeps one whose plan is
   tab.press("left")
   expect plans(tab) == "no plan, no plan, no plan, no plan" and entries(tab) == "ON · OATS"
 
-  for target in ["Notebook", "ON · OATS"] { tab.click(target) }
+  click_each(tab, ["Notebook", "ON · OATS"])
   expect worked_on(tab) == "day 3" and plans(tab) == "no plan, no plan, O unchecked, no plan"
 }
 
@@ -56,7 +56,7 @@ test "an old save's notebook has its days, which outlast Start over, as does the
   expect awkward_tallies(tab).size == 3
 
   spell(tab, "so sat")
-  for target in ["Flocks", "Start over", "Go back"] { tab.click(target) }
+  click_each(tab, ["Flocks", "Start over", "Go back"])
   expect entries(tab).replace(" · ", " ")
     == "WAIST WON, ANY ATOP, YIP YAWNS, PAWS POINT, ON OATS, IN IOTA, NAP NOISY, TWINS TYPO, SO SAT, SPAWN STY"
 }
@@ -64,7 +64,7 @@ test "an old save's notebook has its days, which outlast Start over, as does the
 test "a hinted V is noted once it's flown, and the rest of the hint's way never is" {
   set_time_limit(120s)
   (tab, other) = (open_game(), open_game())
-  for key in ["?", "?", "?", "enter", "?", "?", "right"] { tab.press(key) }
+  press_each(tab, ["?", "?", "?", "enter", "?", "?", "right"])
   expect entries(tab) == "ANY · ATOP" and entries(other) == "ANY · ATOP"
 }
 

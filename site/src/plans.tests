@@ -1,8 +1,8 @@
 // Working on the days ahead.
 import test_tabs { css, role }
 import ./player {
-  card, changes, day, energies, fly, known_way, open_after, open_game, plan, plans, previews,
-  remark, spell, storage_key, words, worked_on,
+  card, changes, click_each, day, energies, fly, known_way, open_after, open_game, plan, plans,
+  press_each, previews, remark, spell, storage_key, words, worked_on,
 }
 import ./rules/samples { wasteful_days }
 
@@ -134,7 +134,7 @@ test "a hint keeps the later day's V, returns to today, ignores the plans and go
   tab.click("Hint")
   expect worked_on(tab) == "today" and remark(tab) == "The old gander would let A lead today."
   expect words(tab) == "A/A" and plans(tab) == "no plan, T unchecked, no plan, no plan"
-  for key in ["right", "?"] { tab.press(key) }
+  press_each(tab, ["right", "?"])
   expect worked_on(tab) == "today" and words(tab) == "ANY/A"
 }
 
@@ -160,9 +160,9 @@ test "each flock has its own plans, and choosing another keeps the V that's bein
   tab = open_after([], course: :lakefront)
   plan(tab, 2, "kale knot")
   plan(tab, 3, "knot kale")
-  for target in ["Flocks", css("#course-waypoints")] { tab.click(target) }
+  click_each(tab, ["Flocks", css("#course-waypoints")])
   expect worked_on(tab) == "today" and plans(tab) == "no plan, no plan, no plan, no plan"
-  for target in ["Flocks", css("#course-lakefront")] { tab.click(target) }
+  click_each(tab, ["Flocks", css("#course-lakefront")])
   expect plans(tab) == "no plan, K unchecked, K unchecked, no plan"
 }
 
@@ -172,11 +172,11 @@ test "Start over and New weather ask before they clear a plan, whether or not it
   tab = open_game()
   plan(tab, 2, "top tan")
   if is_left { tab.press("right") }
-  for target in ["Flocks", button, "Cancel"] { tab.click(target) }
+  click_each(tab, ["Flocks", button, "Cancel"])
   expect plans(tab) == "no plan, T unchecked, no plan, no plan"
-  for target in [button, role(:button, "Clear the plans")] { tab.click(target) }
+  click_each(tab, [button, role(:button, "Clear the plans")])
   expect worked_on(tab) == "today" and plans(tab) == "no plan, no plan, no plan, no plan"
-  for target in ["Flocks", button] { tab.click(target) }
+  click_each(tab, ["Flocks", button])
   expect tab.count(role(:dialog)) == 0
 }
 
@@ -188,6 +188,6 @@ test "Start over asks about a plan that's beyond the forecast" {
     `{"trips": {"waypoints": {"plans": [[4, {"west": "NAP", "east": "NOISY"}]]}}}`,
   )
   expect plans(tab) == "no plan, no plan, no plan, no plan"
-  for target in ["Flocks", "Start over"] { tab.click(target) }
+  click_each(tab, ["Flocks", "Start over"])
   expect tab.is_visible("The plans for WAYPOINTS will be lost.")
 }

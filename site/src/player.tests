@@ -2,6 +2,7 @@
 import json
 import test_tabs { BrowserTab, css, open_blank_tab }
 import ./rules/course { Course }
+import ./rules/logbook { Logbook }
 import ./sky/layout { Layout }
 
 // The first route of WAYPOINTS has this weather: thermals, tailwind, calm, west wind, west wind,
@@ -58,6 +59,10 @@ pub fn come_back(tab: BrowserTab, exit: Exit) -> BrowserTab {
 
 pub fn click_each(tab: BrowserTab, targets: [Str]) {
   for target in targets { tab.click(target) }
+}
+
+pub fn tap_each(tab: BrowserTab, targets: [Str]) {
+  for target in targets { tab.tap(target) }
 }
 
 pub fn press_each(tab: BrowserTab, keys: [Str]) {
@@ -123,11 +128,21 @@ pub fn look_up(tab: BrowserTab, selector: Str) -> List<Text> {
 
 pub fn entries(tab: BrowserTab) -> Text { look_up(tab, ".entry").join(", ") }
 
-pub fn word_book_asks(tab: BrowserTab) -> Bool {
+pub fn saved_logbook(tab: BrowserTab) -> Logbook {
+  text = tab.stored(:local, storage_key) else return Logbook()
+  json.try_decode<Logbook>(text) else panic("the save can't be read")
+}
+
+// Whether the save counts the chosen flock as helped. The word book has to agree, by asking first
+// exactly when it doesn't.
+pub fn has_had_help(tab: BrowserTab) -> Bool {
+  logbook = saved_logbook(tab)
+  was_helped = logbook.trip_on(logbook.course).was_helped
   tab.click("Word book")
-  asks = tab.is_visible("Open the book")
+  expect tab.is_visible("Open the book") != was_helped
+  expect (tab.count(css("dd")) > 0) == was_helped
   tab.click("Close")
-  asks
+  was_helped
 }
 
 pub const known_way: [Str] = [

@@ -1,8 +1,8 @@
 // Two tabs share one game, and one that has missed a save never undoes it.
 import test_tabs { css }
 import ./player {
-  Exit, card, come_back, day, energies, entries, fly, known_way, open_after, open_game, plan, plans,
-  remark, spell, storage_key, words, worked_on,
+  Exit, card, click_each, come_back, day, energies, entries, fly, has_had_help, known_way,
+  open_after, open_game, plan, plans, press_each, remark, spell, storage_key, words, worked_on,
 }
 import ./rules/released { released_logbook }
 import ./rules/samples { wasteful_days }
@@ -60,9 +60,14 @@ test "a tab that has missed a change of flock says so, gives no free hint, and c
 }
 
 // These are the clicks of everything that saves a journey.
-const saving_clicks: [Str] = [
-  "Fly", "Hint", "Go back a day", "Find the wrong turn, Go back", "Word book, Open the book",
-  "Flocks, Start over, Go back", "Flocks, New weather, Go back",
+const saving_clicks: [[Str]] = [
+  ["Fly"],
+  ["Hint"],
+  ["Go back a day"],
+  ["Find the wrong turn", "Go back"],
+  ["Word book", "Open the book"],
+  ["Flocks", "Start over", "Go back"],
+  ["Flocks", "New weather", "Go back"],
 ]
 
 test "whatever is done in a tab that has missed a save, that save is kept, and then shown" {
@@ -70,9 +75,9 @@ test "whatever is done in a tab that has missed a save, that save is kept, and t
   clicks = each(saving_clicks)
   tab = open_after(wasteful_days[..7])
   spell(tab, wasteful_days[7])
-  if clicks.starts_with("Find the wrong turn") { tab.press("enter") }
+  if clicks[0] == "Find the wrong turn" { tab.press("enter") }
   tab.store(:local, storage_key, released_logbook, is_heard: false)
-  for target in clicks.split_text(", ") { tab.click(target) }
+  click_each(tab, clicks)
   expect day(tab) == "Home"
   tab.reload()
   expect tab.is_visible("Your flock has 69 energy, and his had 69")
@@ -112,8 +117,7 @@ test "agreeing to find the wrong turn does nothing to a game that another tab ha
   tab.store(:local, storage_key, `{"course": "snowflake"}`)
   tab.click("Go back")
   expect remark(tab) == "Another tab has changed the game, so that wasn't done."
-  tab.click("Word book")
-  expect tab.is_visible("Open the book")
+  expect not has_had_help(tab)
 }
 
 test "closing a tab doesn't bring back the V that another tab's save has dropped" {
@@ -153,7 +157,7 @@ test "closing a tab that has only looked at a plan doesn't drop another's V" {
   set_time_limit(120s)
   first = open_game()
   plan(first, 1, "any atop")
-  for key in ["right", "left"] { first.press(key) }
+  press_each(first, ["right", "left"])
   second = open_game()
   plan(second, 2, "in iota")
   first.close()
