@@ -1,15 +1,6 @@
 import random
 import ./course { Course }
-import ./samples { narrow_days, ten_day_route, v, wasteful_days }
-
-fn after(route: Route, days: [Str]) -> Journey {
-  var journey = Journey(route)
-  for words in days {
-    journey.fly(v(words)) catch _ { panic("{words} was refused") }
-  }
-
-  journey
-}
+import ./samples { after, narrow_days, ten_day_route, wasteful_days }
 
 test "on the known way, the advice is the known way" {
   expect way_on(after(ten_day_route(), ["SPINY STOW"]), []) == ten_day_route()

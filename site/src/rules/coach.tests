@@ -1,21 +1,17 @@
 import ./course { Course }
-import ./samples { ten_day_route, ten_legs, v }
+import ./samples { after, after_known, ten_day_route, ten_legs, v }
 import ./trip { Trip }
 
 // What's said when these letters are typed, after some days of the sample route's known way.
 fn said(days: Size, letters: Str) -> Text {
-  var journey = Journey(ten_day_route()), draft = Draft {}
-  for leg in ten_day_route().known_way[..days] {
-    journey.fly(leg.formation) catch _ { panic("the known way was refused") }
-  }
-
+  var draft = Draft {}
   for byte in letters.bytes {
     draft.type_letter(Goose.of(byte) else panic("it's no letter")) catch slip {
       return remark_on_slip(slip).text
     }
   }
 
-  remark_on(Outlook.today(journey), draft).text
+  remark_on(Outlook.today(after_known(days)), draft).text
 }
 
 test "the coach follows the spelling of two words" {
@@ -56,26 +52,21 @@ test "a leader that won't do is pointed out before any word is spelled" {
 
 // S and T have 1 each. A straggler loses 1 in the east wind, and T gains 1 in the lee.
 test "a follower that would wear out is named" {
-  var journey = Journey(ten_day_route())
-  for words in ["SPINY STOW", "WASP WIN", "TAP TIN", "YAP YIN"] { journey.fly(v(words)) }
+  journey = after(ten_day_route(), ["SPINY STOW", "WASP WIN", "TAP TIN", "YAP YIN"])
   expect remark_on(Outlook.today(journey), Draft { formation: v("NOT NAP") }).text
     == "That would wear out S. Try other places."
 }
 
 // What's said of a V some days ahead, where the sample's known way is planned up to `planned_to`.
 fn said_ahead(today: Size, ahead: Size, planned_to: Size, words: Str) -> Text {
-  route = ten_day_route()
+  journey = after_known(today)
   var trip = Trip {}
-  for day, leg in ten_legs()[..planned_to] {
-    trip = if day < today {
-      trip.after_flying(route, leg.formation) catch _ { panic("the known way was refused") }
-    } else {
-      trip.after_leaving(route, day, leg.formation)
-    }
+  for day in today..planned_to {
+    trip = trip.after_leaving(journey.route, day, ten_legs()[day].formation)
   }
 
   formation = if words.is_empty() { Formation() } else { v(words) }
-  remark_on(Outlook(trip.resume(route), trip, ahead), Draft { formation }).text
+  remark_on(Outlook(journey, trip, ahead), Draft { formation }).text
 }
 
 test "a later day is judged after the plans before it, and is called by its number" {

@@ -1,9 +1,6 @@
 import ./course { Course }
 import ./formation { arm_length }
-
-fn waypoints() -> Flock {
-  Flock.named("WAYPOINTS") else panic("it has nine different letters")
-}
+import ./samples { waypoints }
 
 fn can_form(west: Str, east: Str) -> Bool {
   waypoints().can_form(Formation.spelling(west, east) else panic("these make no V"))

@@ -1,38 +1,28 @@
 import ./flock { formations_of }
-import ./samples { ten_day_route, v }
-
-// The sample route, with this many days of its known way flown.
-fn after(days: Size) -> Journey {
-  var journey = Journey(ten_day_route())
-  for leg in ten_day_route().known_way[..days] {
-    journey.fly(leg.formation) catch _ { panic("the known way was refused") }
-  }
-
-  journey
-}
+import ./samples { after_known, ten_day_route, v }
 
 test "the forecast is today and three days ahead, and ends with the route" {
-  expect after(0).forecast() == [:calm, :west_wind, :headwind, :thermals]
-  expect after(1).forecast() == [:west_wind, :headwind, :thermals, :east_wind]
-  expect after(8).forecast() == [:tailwind, :tailwind]
-  expect after(10).forecast().is_empty()
+  expect after_known(0).forecast() == [:calm, :west_wind, :headwind, :thermals]
+  expect after_known(1).forecast() == [:west_wind, :headwind, :thermals, :east_wind]
+  expect after_known(8).forecast() == [:tailwind, :tailwind]
+  expect after_known(10).forecast().is_empty()
 }
 
 test "the preview uses today's weather" {
-  journey = after(1)
+  journey = after_known(1)
   changes = journey.route.flock.geese.map(goose => journey.preview(v("WASP WIN"), goose))
   expect changes == [-6, -2, -1, 0, -1, 0, 1, -1, -1]
 }
 
 test "each refusal says why" {
-  expect after(0).refusal(v("WSAP WIN")) == :not_two_words
-  expect after(1).refusal(v("SWAY SPIN")) == :would_wear_out(['S'])
-  expect after(8).refusal(v("SWAY SPIN")) == :must_be_led_by(['A', 'I'])
-  expect after(10).refusal(v("SWAY SPIN")) == :already_home
+  expect after_known(0).refusal(v("WSAP WIN")) == :not_two_words
+  expect after_known(1).refusal(v("SWAY SPIN")) == :would_wear_out(['S'])
+  expect after_known(8).refusal(v("SWAY SPIN")) == :must_be_led_by(['A', 'I'])
+  expect after_known(10).refusal(v("SWAY SPIN")) == :already_home
 }
 
 test "a goose may be left with 1, but not with 0" {
-  var journey = after(1)
+  var journey = after_known(1)
   expect journey.energy('S') == 4
   journey.fly(v("WASP WIN"))
   expect journey.energy('S') == 3
@@ -45,8 +35,8 @@ test "a goose may be left with 1, but not with 0" {
 }
 
 test "the known way ends at home, and going back restores the energy" {
-  expect after(10).is_home() and not after(9).is_home()
-  expect after(10).rewound_to(2).energy('W') == 6
+  expect after_known(10).is_home() and not after_known(9).is_home()
+  expect after_known(10).rewound_to(2).energy('W') == 6
 }
 
 test "whatever is flown, energy follows the previews and stays above 0" (choices: List<u16>) {

@@ -1,6 +1,6 @@
 import ./course { Course }
 import ./flock { formations_of }
-import ./samples { ten_day_route, ten_legs, v }
+import ./samples { after_known, ten_day_route, ten_legs, v }
 
 // Plans the first days of the first route of WAYPOINTS. An empty text is a day with no plan.
 fn planned(days: [Str]) -> (Journey, Trip) {
@@ -34,9 +34,7 @@ test "an unchecked day has its own weather's changes, and no energies" {
 }
 
 test "the cards stop at the forecast's end, and at home" {
-  route = ten_day_route()
-  var journey = Journey(route)
-  for leg in ten_legs() { journey.fly(leg.formation) }
+  journey = after_known(10)
   trip = Trip {}.after_going_back(journey, 0)
   shown = [0, 8, 10].map(days => cards_for(journey.rewound_to(days), trip).map(card => card.day))
   expect shown == [[0, 1, 2, 3], [8, 9], []]

@@ -1,6 +1,7 @@
 // Flocks and routes for the tests, worked out by hand.
 import ./flock { Flock }
 import ./formation { Formation }
+import ./journey { Journey }
 import ./route { Leg, Route }
 import ./weather { Weather }
 import ./words { Words }
@@ -39,6 +40,23 @@ pub fn known_days() -> List<Words> {
 
 pub fn ten_day_route() -> Route {
   Route.checked(waypoints(), ten_legs()) else panic("these legs keep the rules")
+}
+
+// The journey once these Vs have been flown.
+pub fn after(route: Route, days: [Str]) -> Journey { flying(route, days.map(words => v(words))) }
+
+// The ten-day route, with this many days of its known way flown.
+pub fn after_known(days: Size) -> Journey {
+  flying(ten_day_route(), ten_legs()[..days].map(leg => leg.formation))
+}
+
+fn flying(route: Route, days: [Formation]) -> Journey {
+  var journey = Journey(route)
+  for day, formation in days {
+    journey.fly(formation) catch _ { panic("day {day + 1} was refused") }
+  }
+
+  journey
 }
 
 const wasteful_text: Str = embed "wasteful_days.txt"
