@@ -6,7 +6,7 @@ import ../panel/forecast { WeatherIcon }
 import ../rules/formation { arm_length }
 import ../rules/route { starting_energy }
 import ../rules/weather { Weather }
-import ../sky/scene { signed }
+import ../wording { arms_effect, lead_effect, signed, straggling_effect }
 import ./frame { Frame }
 
 pub view Help(on.close) {
@@ -66,10 +66,6 @@ fn calm_arm() -> Text {
 }
 
 fn describe(weather: Weather) -> Text {
-  arms = match weather.windward() {
-    some(side) => ", {side.name} arm {signed(weather.shift(side))}"
-    none => if weather.west == 0 { "" } else { ", both arms {signed(weather.west)}" }
-  }
-
-  "lead {signed(weather.lead)}, straggle {signed(weather.straggling)}{arms}"
+  effects = "{lead_effect(weather)}, {straggling_effect(weather)}"
+  if arms_effect(weather) is some(arms) { "{effects}, {arms}" } else { effects }
 }

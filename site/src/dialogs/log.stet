@@ -2,9 +2,9 @@
 import fields
 import extra/data_table
 import ../game
-import ../rules/formation { Formation }
 import ../rules/journey { Journey }
 import ../rules/route { energy_after }
+import ../wording { both_words }
 import ./frame { Frame }
 
 data Entry { day: Int, weather: Text, words: Text, energy: Int, known_words: Text }
@@ -19,8 +19,6 @@ fn entries_of(journey: Journey) -> List<Entry> {
     known_words: both_words(journey.route.known_way[day].formation),
   })
 }
-
-fn both_words(formation: Formation) -> Text { "{formation.word(:west)} · {formation.word(:east)}" }
 
 fn columns_for(shows_known_way: Bool) -> List<data_table.Column> {
   var columns: List<data_table.Column> = [

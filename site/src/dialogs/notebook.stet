@@ -3,6 +3,7 @@ import ../game
 import ../panel/awkward { AwkwardMark }
 import ../rules/formation { letter }
 import ../rules/notebook { Tally, found_for }
+import ../wording { both_words }
 import ./frame { Frame }
 
 pub view Notebook(on.close) {
@@ -39,7 +40,7 @@ view Leader(tally: Tally, on.chosen) {
             on.chosen()
           }
         >
-          "{formation.word(:west)} · {formation.word(:east)}"
+          {both_words(formation)}
         </button>
       }
     </div>

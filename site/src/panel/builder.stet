@@ -3,7 +3,8 @@ import icons { Icon }
 import widgets/dialog
 import ../game
 import ../rules/formation { Side, letter }
-import ../sky/scene { Member, signed }
+import ../sky/scene { Member }
+import ../wording { signed }
 import ./awkward { AwkwardMark }
 
 pub view Builder() {

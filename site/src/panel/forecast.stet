@@ -5,7 +5,7 @@ import ../rules/formation { letter }
 import ../rules/journey { forecast_days }
 import ../rules/outlook { Card }
 import ../rules/weather { Weather }
-import ../sky/scene { signed }
+import ../wording { arms_effect, lead_effect, straggling_effect }
 
 // A crosswind's arrow points the way that it blows on the canvas, and so does any other wind's.
 table icon_of(weather: Weather) -> icons.Drawing {
@@ -15,13 +15,6 @@ table icon_of(weather: Weather) -> icons.Drawing {
   :headwind  => icons.chevrons_right
   :west_wind => icons.chevrons_down
   :east_wind => icons.chevrons_up
-}
-
-// What sets this weather apart from calm air.
-fn effect_of(weather: Weather) -> Text {
-  if weather.windward() is some(side) { return "{side.name} arm {signed(weather.shift(side))}" }
-  if weather.west != 0 { return "both arms {signed(weather.west)}" }
-  "straggle {signed(weather.straggling)}"
 }
 
 pub view WeatherIcon(weather: Weather) {
@@ -53,8 +46,8 @@ view Day(ahead: Size, card: Card) {
       </span>
       <WeatherIcon weather={card.weather}/>
       <strong>{card.weather.title}</strong>
-      <small>"lead {signed(card.weather.lead)}"</small>
-      <small>{effect_of(card.weather)}</small>
+      <small>{lead_effect(card.weather)}</small>
+      <small>{arms_effect(card.weather) else straggling_effect(card.weather)}</small>
       if card.leader is some(leader) and card.verdict is some(verdict) {
         <span class="plan plan-{verdict.name}"><b>{letter(leader)}</b>" {verdict.name}"</span>
       } else {

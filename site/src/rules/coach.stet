@@ -88,11 +88,13 @@ fn remark_on_unchecked(outlook: Outlook, draft: Draft) -> Remark {
 
 fn is_short_of_days(journey: Journey) -> Bool { journey.yet_to_lead().size >= journey.days_left() }
 
+fn no_days_to_spare(geese: [Goose], when: Str) -> Text {
+  "No days to spare: {listed(geese, "or")} must lead {when}."
+}
+
 fn ask_for_leader(journey: Journey, when: Str) -> Remark {
   if is_short_of_days(journey) {
-    return Remark {
-      text: "No days to spare: {listed(journey.yet_to_lead(), "or")} must lead {when}.",
-    }
+    return Remark { text: no_days_to_spare(journey.yet_to_lead(), when) }
   }
 
   if journey.flown.is_empty() {
@@ -127,7 +129,7 @@ fn explain(refusal: Refusal, when: Str) -> Remark {
     :already_home => "The flock is home."
     :not_two_words => "Both arms must be words."
     :would_wear_out(geese) => "That would wear out {listed(geese, "and")}. Try other places."
-    :must_be_led_by(geese) => "No days to spare: {listed(geese, "or")} must lead {when}."
+    :must_be_led_by(geese) => no_days_to_spare(geese, when)
   }
 
   Remark { text, tone: :bad }

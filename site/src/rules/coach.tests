@@ -1,5 +1,5 @@
 import ./course { Course }
-import ./samples { after, after_known, ten_day_route, ten_legs, v }
+import ./samples { after, after_known, ten_day_route, ten_legs, today_of, v }
 import ./trip { Trip }
 
 // What's said when these letters are typed, after some days of the sample route's known way.
@@ -11,7 +11,7 @@ fn said(days: Size, letters: Str) -> Text {
     }
   }
 
-  remark_on(Outlook.today(after_known(days)), draft).text
+  remark_on(today_of(after_known(days)), draft).text
 }
 
 test "the coach follows the spelling of two words" {
@@ -39,7 +39,7 @@ test "the coach suggests a longer word exactly when another goose can be typed" 
       longer.formation != draft.formation
     })
 
-    expect remark_on(Outlook.today(journey), draft).text.contains("longer") == has_room
+    expect remark_on(today_of(journey), draft).text.contains("longer") == has_room
   }
 }
 
@@ -53,7 +53,7 @@ test "a leader that won't do is pointed out before any word is spelled" {
 // S and T have 1 each. A straggler loses 1 in the east wind, and T gains 1 in the lee.
 test "a follower that would wear out is named" {
   journey = after(ten_day_route(), ["SPINY STOW", "WASP WIN", "TAP TIN", "YAP YIN"])
-  expect remark_on(Outlook.today(journey), Draft { formation: v("NOT NAP") }).text
+  expect remark_on(today_of(journey), Draft { formation: v("NOT NAP") }).text
     == "That would wear out S. Try other places."
 }
 
@@ -82,7 +82,7 @@ test "a leader that's both too tired and out of turn is told one today, and the 
   trip = Trip {}.after_flying(route, draft.formation).after_leaving(route, 1, draft.formation)
   ahead = Outlook(trip.resume(route), trip, 1)
   expect remark_on(ahead, draft).text == "W is too tired to lead on day 3."
-  expect remark_on(Outlook.today(ahead.settled), draft).text
+  expect remark_on(today_of(ahead.settled), draft).text
     == "No days to spare: A, Y, P, O, I, N, T or S must lead today."
 }
 

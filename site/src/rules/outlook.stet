@@ -16,11 +16,6 @@ pub type Outlook { pub readonly day: Int, pub readonly ahead: Size, pub readonly
   claim @ahead <= forecast_days and @ahead <= @day
   claim @ahead == 0 or @day < @settled.route.days()
 
-// There's a today even at home, where it has no weather.
-pub fn Outlook.today(take journey: Journey) -> Outlook {
-  Outlook { day: journey.flown.size, ahead: 0, settled: journey }
-}
-
 // Whether `later` is this journey, gone on by nothing but the trip's plans.
 pub spec fn follows_plans(later: Journey, journey: Journey, trip: Trip) -> Bool {
   identical(later.route, journey.route)
@@ -31,7 +26,7 @@ pub spec fn follows_plans(later: Journey, journey: Journey, trip: Trip) -> Bool 
     }
 }
 
-// Reads only the plans of the days before this one.
+// Reads only the plans of the days before this one. There's a today even at home, with no weather.
 pub fn Outlook.new(journey: Journey, trip: Trip, ahead: Size) -> Outlook {
   require ahead == 0 or ahead < journey.forecast().size
   claim result.ahead == ahead and result.day == journey.flown.size + ahead

@@ -2,7 +2,9 @@
 import ./flock { Flock }
 import ./formation { Formation }
 import ./journey { Journey }
+import ./outlook { Outlook }
 import ./route { Leg, Route }
+import ./trip { Trip }
 import ./weather { Weather }
 import ./words { Words }
 
@@ -49,6 +51,8 @@ pub fn after(route: Route, days: [Str]) -> Journey { flying(route, days.map(word
 pub fn after_known(days: Size) -> Journey {
   flying(ten_day_route(), ten_legs()[..days].map(leg => leg.formation))
 }
+
+pub fn today_of(journey: Journey) -> Outlook { Outlook(journey, Trip {}, 0) }
 
 fn flying(route: Route, days: [Formation]) -> Journey {
   var journey = Journey(route)

@@ -27,6 +27,11 @@ pub fn Weather.shift(self, side: Side) -> Int {
   if side == :west { @west } else { @east }
 }
 
+// What this weather adds to both arms alike.
+pub fn Weather.shared_shift(self) -> Int {
+  if @west == @east { @west } else { 0 }
+}
+
 // The arm that a crosswind punishes.
 pub fn Weather.windward(self) -> Side? {
   match self {

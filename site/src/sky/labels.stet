@@ -3,9 +3,10 @@ import browser
 import math { pi, tau }
 import ../rules/formation { Side, arm_length, letter }
 import ../rules/route { starting_energy }
+import ../wording { signed }
 import ./layout { Layout, Point }
 import ./paint { Pen, cream, even_color, fill_circle, gain_color, gold, ink, loss_color, write }
-import ./scene { Member, Scene, signed }
+import ./scene { Member, Scene }
 
 fn color_of(change: Int) -> Str {
   if change > 0 { gain_color } else if change < 0 { loss_color } else { even_color }

@@ -67,8 +67,3 @@ pub fn Scene.open_places(self) -> List<(Place, Int)> {
 pub fn Scene.is_home(self) -> Bool { @weather is none }
 
 pub fn Member.would_wear_out(self) -> Bool { @energy is some(energy) and energy + @change <= 0 }
-
-// Gives "+2", "0" or "−6".
-pub fn signed(change: Int) -> Text {
-  if change > 0 { "+{change}" } else if change < 0 { "−{-change}" } else { "0" }
-}

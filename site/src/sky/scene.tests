@@ -1,10 +1,10 @@
 import ../rules/journey { Journey }
-import ../rules/samples { after_known, ten_day_route, v }
+import ../rules/samples { after_known, ten_day_route, today_of, v }
 import ../rules/trip { Trip }
 
 test "the scene has each goose's numbers, and those of the open places" {
   // Today's wind is from the west.
-  scene = Scene(Outlook.today(after_known(1)), Draft { formation: v("TO TAP") })
+  scene = Scene(today_of(after_known(1)), Draft { formation: v("TO TAP") })
   expect scene.members.filter_map(it => it.energy) == [12, 9, 13, 10, 11, 11, 12, 10, 4]
   expect scene.members.map(it => it.change) == [-1, 0, -1, 1, -2, -1, -1, -6, -1]
   expect scene.open_places() == [
