@@ -82,16 +82,6 @@ h1 { margin: 0 auto 0 0; font-size: 1.45rem; font-style: italic; white-space: no
   #game > header button { height: 36px; min-height: 0 }
 }
 
-/* The word book's nine tabs share its width. */
-[role="tab"] { flex: 1; justify-content: center; min-width: 0; padding-inline: 0; font: 700 1.15rem var(--font-heading) }
-[role="tablist"] { gap: 0 }
-
-/* The flight log's five columns have to fit a phone. */
-@media (max-width: 640px) {
-  dialog table { font-size: 0.7rem }
-  dialog table tr > :is(th, td) { padding-inline: 3px !important; white-space: normal }
-}
-
 /* In a high-contrast theme, the look gives whatever is chosen the theme's color for chosen text, and
    stops forcing its colors. So none of our own may be left in it or behind it. */
 @media (forced-colors: active) {

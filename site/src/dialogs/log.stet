@@ -40,6 +40,7 @@ pub view Log(on.close) {
 
   <Frame title="Flight log" on.close={on.close()}>
     <data_table.Table
+      class="days"
       table={@table}
       label="Days flown"
       empty="The flock hasn't set out yet."

@@ -1,3 +1,7 @@
+/* The nine tabs share the book's width. */
+.leaders { gap: 0 }
+.leaders :global([role="tab"]) { flex: 1; justify-content: center; min-width: 0; padding-inline: 0; font: 700 1.15rem var(--font-heading) }
+
 /* The height is fixed, so that the tabs stay under the pointer from one page to the next. */
 dl {
   display: grid;

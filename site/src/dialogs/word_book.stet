@@ -29,6 +29,7 @@ view Pages() {
 
   <tabs.Tabs
     id="leaders"
+    class="leaders"
     aria-label="Leader"
     items={game.flock.geese}
     selected={@leader}
