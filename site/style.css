@@ -2,6 +2,36 @@
 
 @palette { color: #1f6470; gray: warm }
 
+/* The layouts. A window can have several at once. Browsers can't name a media query, and Stet's
+   build doesn't, so each use is a copy that's marked with its name. src/layouts.tests fails if one
+   has no name, or differs from its definition here.
+
+   tight = (max-width: 920px)
+     The title and the header's five buttons only just share a line.
+
+   stacked = (max-width: 860px) and (orientation: portrait), (max-width: 640px)
+     The controls are above and below the sky, and not beside it.
+
+   roomy = (min-width: 861px) and (min-height: 720px)
+     There's room for bigger keys for the geese.
+
+   compact = (max-width: 640px), (max-height: 620px), (orientation: portrait) and (max-height: 820px)
+     There's no room for full-sized controls. An upright window has to stack them under the sky, so
+     it needs more height.
+
+   packed = (max-width: 640px) and (max-height: 660px), (max-height: 500px), (orientation: portrait) and (max-height: 660px)
+     On the shortest screens, the controls are packed so that a day needs no scrolling.
+
+   phone = (max-width: 640px)
+     A dialog has only a phone's width.
+
+   wider-than-phone = (min-width: 641px)
+     A dialog has its full width.
+
+   narrow = (max-width: 400px)
+     The row of buttons and the row of days only just fit.
+*/
+
 :root {
   --radius: 10px;
   --gutter: 16px;
@@ -61,22 +91,19 @@ h1 { margin: 0 auto 0 0; font-size: 1.45rem; font-style: italic; white-space: no
 .forecast { grid-area: forecast }
 .builder { grid-area: controls }
 
-/* The title and five buttons have to share one line. */
-@media (max-width: 920px) {
+@media /* tight */ (max-width: 920px) {
   h1 { font-size: 1.2rem }
   #game > header button { min-width: 40px; padding-inline: 6px; font-size: 0.85rem }
 }
 
-@media (max-width: 860px) and (orientation: portrait), (max-width: 640px) {
+@media /* stacked */ (max-width: 860px) and (orientation: portrait), (max-width: 640px) {
   h1 { font-size: 1.05rem; line-height: 1; white-space: normal }
   #game > header { min-height: 44px; gap: 0; padding: 0 4px 0 10px }
   .play { grid-template: "progress" auto "forecast" auto "sky" 1fr "controls" auto / minmax(0, 1fr) }
   :root { --gutter: 8px }
 }
 
-/* On the shortest screens, the controls are packed so that a day needs no scrolling. The panel's
-   own style sheets have the same query. */
-@media (max-width: 640px) and (max-height: 660px), (max-height: 500px), (orientation: portrait) and (max-height: 660px) {
+@media /* packed */ (max-width: 640px) and (max-height: 660px), (max-height: 500px), (orientation: portrait) and (max-height: 660px) {
   :root { --gutter: 8px }
   #game > header { min-height: 37px }
   #game > header button { height: 36px; min-height: 0 }

@@ -1,6 +1,6 @@
 .courses { display: grid; grid-template-columns: repeat(auto-fit, minmax(9rem, 1fr)); gap: 8px }
 
-@media (min-width: 641px) {
+@media /* wider-than-phone */ (min-width: 641px) {
   .courses { grid-template-columns: repeat(3, 1fr) }
 }
 

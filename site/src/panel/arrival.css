@@ -27,7 +27,7 @@ small { display: block; font-size: 0.85rem }
 .actions { display: flex; flex-wrap: wrap; gap: 8px }
 .actions button { flex: 1 1 auto; height: 46px }
 
-@media (max-width: 640px) and (max-height: 660px), (max-height: 500px), (orientation: portrait) and (max-height: 660px) {
+@media /* packed */ (max-width: 640px) and (max-height: 660px), (max-height: 500px), (orientation: portrait) and (max-height: 660px) {
   .arrival, ul { gap: 4px }
   h2 { line-height: 1.2 }
   li { gap: 10px; padding: 3px 10px; line-height: 1.2 }

@@ -88,8 +88,8 @@
 /* Hint keeps its width when its cost goes, or Fly would slide under the next tap. */
 .actions .help { flex: none; min-width: 6rem }
 
-/* A tall window has room for bigger keys, set out as the stragglers are. */
-@media (min-width: 861px) and (min-height: 720px) {
+/* The keys are set out as the stragglers are. */
+@media /* roomy */ (min-width: 861px) and (min-height: 720px) {
   .roster { flex: 1; grid-template-columns: repeat(3, 1fr); gap: 8px; max-height: 300px }
   .goose { flex-direction: row; padding: 0 }
   .letter { display: grid; flex: 0 0 46px; place-items: center; height: 100%; border-right: 1px solid var(--edge); font-size: 1.7rem }
@@ -99,9 +99,7 @@
   .change { margin: auto; padding: 0; font-size: 1.15rem }
 }
 
-/* These are the windows with no room for full-sized controls. An upright one has to stack them
-   under the sky, so it needs more height. The forecast and the reminder have the same query. */
-@media (max-width: 640px), (max-height: 620px), (orientation: portrait) and (max-height: 820px) {
+@media /* compact */ (max-width: 640px), (max-height: 620px), (orientation: portrait) and (max-height: 820px) {
   .builder { gap: 6px }
   .words { grid-template-columns: minmax(0, 1fr) auto minmax(0, 1fr); gap: 4px }
   .swap { grid-area: 1 / 2 }
@@ -113,13 +111,13 @@
   .remark { font-size: 0.85rem; text-align: center }
 }
 
-@media (max-width: 400px) {
+@media /* narrow */ (max-width: 400px) {
   .actions { gap: 4px }
   .actions button { min-width: 40px; padding-inline: 8px; font-size: 0.8rem }
   .actions .primary { font-size: 0.9rem }
 }
 
-@media (max-width: 640px) and (max-height: 660px), (max-height: 500px), (orientation: portrait) and (max-height: 660px) {
+@media /* packed */ (max-width: 640px) and (max-height: 660px), (max-height: 500px), (orientation: portrait) and (max-height: 660px) {
   .builder { justify-content: space-between; gap: 4px; padding-block: 4px }
   .word, .swap { height: 40px; min-height: 0 }
   .side, .letters, .goose { line-height: 1.15 }

@@ -48,14 +48,14 @@ small { color: inherit; font-size: 0.7rem }
 .weather-west_wind, .weather-east_wind { --hue: light-dark(#2671b3, #7dbcf5) }
 .weather-home { --hue: var(--primary-text) }
 
-@media (max-width: 640px), (max-height: 620px), (orientation: portrait) and (max-height: 820px) {
+@media /* compact */ (max-width: 640px), (max-height: 620px), (orientation: portrait) and (max-height: 820px) {
   .card { position: relative; padding: 3px 0 0; font-size: 0.75rem; line-height: 1.25 }
   .plan { margin: 1px 0 0; border-radius: 0 0 8px 8px; font-size: 0.62rem; letter-spacing: -0.02em; line-height: 1.3 }
   li :global(svg) { position: absolute; top: 2px; right: 6px; width: 16px; height: 16px; margin: 0 }
   .day { margin-right: 16px }
 }
 
-@media (max-width: 640px) and (max-height: 660px), (max-height: 500px), (orientation: portrait) and (max-height: 660px) {
+@media /* packed */ (max-width: 640px) and (max-height: 660px), (max-height: 500px), (orientation: portrait) and (max-height: 660px) {
   .forecast { gap: 3px; padding-bottom: 2px }
   .card { padding: 1px 0 0; line-height: 1.15 }
   li :global(svg) { top: 1px; right: 4px; width: 13px; height: 13px }

@@ -27,13 +27,13 @@ li {
 li.today { height: 20px; background: var(--primary) }
 li.flown { height: 20px; background: var(--gold); color: var(--ink) }
 
-@media (max-width: 400px) {
+@media /* narrow */ (max-width: 400px) {
   .progress { gap: 6px }
   h2 { font-size: 1rem }
   ol { gap: 1px }
 }
 
-@media (max-width: 640px) and (max-height: 660px), (max-height: 500px), (orientation: portrait) and (max-height: 660px) {
+@media /* packed */ (max-width: 640px) and (max-height: 660px), (max-height: 500px), (orientation: portrait) and (max-height: 660px) {
   .progress { padding-block: 0 }
   button { height: 30px; min-height: 0 }
 }

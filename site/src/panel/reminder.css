@@ -15,7 +15,7 @@
 p { margin: 0 }
 strong { font: 700 1.5em var(--font-heading); word-spacing: 0.1em }
 
-@media (max-width: 640px), (max-height: 620px), (orientation: portrait) and (max-height: 820px) {
+@media /* compact */ (max-width: 640px), (max-height: 620px), (orientation: portrait) and (max-height: 820px) {
   .reminder { margin: 5px; padding: 4px 7px; font-size: 0.62rem; line-height: 1.3 }
   strong { font-size: 1.25em }
 }
