@@ -1,6 +1,7 @@
 // A save holds only a seed and words, so it relies on today's game giving the routes and accepting
 // the words that earlier releases did. released/ records those. If a test here fails, the change
-// would cut players' journeys short, so don't just record new answers: see README.md, "Saves".
+// would cut players' journeys short, so don't just record new answers: see README.md,
+// "Keeping old saves".
 import ./course { Course }
 import ./journey { Journey }
 import ./score { Score }
